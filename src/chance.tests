@@ -1,0 +1,33 @@
+fn out_of_a_trillion(count: u64) -> Chance { Chance { count: Nat.from_u64(count), depth: 2 } }
+
+expect parse_weight("100%") == certain
+expect parse_weight("12.5%") == 125_000
+expect parse_weight("0.0001%") == 1
+expect parse_weight("1e1%") == 100_000
+
+test "a malformed percentage is refused, and never rounded" {
+  expect parse_weight(each("", "%", "50", "0.5", "-1%", "100.0001%", "0.00001%")) is none
+}
+
+test "an exact chance has every digit and no spare zeros" {
+  expect out_of_a_trillion(0).exact() == "0%"
+  expect out_of_a_trillion(1).exact() == "0.0000000001%"
+  expect out_of_a_trillion(100_000_000_000).exact() == "10%"
+  expect out_of_a_trillion(999_999_999_999).exact() == "99.9999999999%"
+  expect out_of_a_trillion(1_000_000_000_000).exact() == "100%"
+  expect Chance { count: whole(0), depth: 0 }.exact() == "100%"
+  expect Chance { count: Nat.zero(), depth: 0 }.exact() == "0%"
+}
+
+test "a weight reads back as it's printed" (weight: Weight) {
+  expect parse_weight(Chance.of(weight).exact()) == weight
+}
+
+test "rounding goes to the nearest, but never to 0% or 100%" {
+  expect out_of_a_trillion(0).rounded() == "0.00%"
+  expect out_of_a_trillion(1).rounded() == "<0.01%"
+  expect out_of_a_trillion(123_449_999_999).rounded() == "12.34%"
+  expect out_of_a_trillion(123_450_000_000).rounded() == "12.35%"
+  expect out_of_a_trillion(999_999_999_999).rounded() == ">99.99%"
+  expect out_of_a_trillion(1_000_000_000_000).rounded() == "100.00%"
+}

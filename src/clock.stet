@@ -1,0 +1,41 @@
+// Times and lengths of time, in whole minutes.
+
+const minutes_per_day = 24 * 60
+
+// The range is only there to keep sums from overflowing. It spans thousands of years.
+pub type Minutes = Int where 0 <= it <= u32.max_value()
+
+// A time on the timetable's clock, counted from the midnight that begins the day of travel.
+pub data Time { minutes: Minutes }
+
+// Reads a number of minutes, which is written with digits alone.
+pub fn parse_minutes(text: Str) -> Minutes? { Minutes.of(try text.parse_digits(10)) }
+
+// Returns none if that's before the day of travel, or too far off to count.
+pub fn Time.plus(self, minutes: Int) -> Time? {
+  Time { minutes: try Minutes.of(try minutes.checked_add(@minutes)) }
+}
+
+pub Time is Shown {
+  fn text(self) -> Text {
+    days = @minutes / minutes_per_day
+    of_day = "{(@minutes / 60 % 24).zero_pad(2)}:{(@minutes % 60).zero_pad(2)}"
+    if days == 0 { of_day } else { "{of_day}+{days}" }
+  }
+}
+
+pub Time is FromText {
+  misfit = "must be a time such as 18:30, or 00:15+1 after midnight"
+
+  fn read(text: Str) -> Time? {
+    (of_day, days_text) = text.cut('+')
+    (hour_text, some(minute_text)) = of_day.cut(':') else return none
+    if hour_text.size > 2 or minute_text.size != 2 { return none }
+
+    days = if days_text is some(digits) { try parse_minutes(digits) } else { 0 }
+    hour = try parse_minutes(hour_text)
+    minute = try parse_minutes(minute_text)
+    if hour >= 24 or minute >= 60 { return none }
+    Time { minutes: try Minutes.of(days * minutes_per_day + hour * 60 + minute) }
+  }
+}
