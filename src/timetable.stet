@@ -1,0 +1,90 @@
+// Flights, gates and the walks between them.
+import ./chance { Weight, certain }
+import ./clock { Minutes, Time }
+
+// A gate, or any other named spot in an airport, such as the help desk.
+pub data Gate { airport: Text, name: Text }
+
+pub type Fate = cancelled | lands(Time)
+pub data Outcome { fate: Fate, weight: Weight }
+
+// Whatever the delay, the gate closes when the timetable says. Only the landing moves.
+pub data Flight {
+  name: Text,
+  from: Gate,
+  closes: Time,
+  departs: Time,
+  to: Gate,
+  due: Time,
+  outcomes: List<Outcome>,
+}
+  where outcomes.sum(outcome => outcome.weight) == certain,
+    outcomes.all(outcome => outcome.fate is not :lands(time) or closes.minutes <= time.minutes)
+
+// All that a passenger knows when choosing a flight.
+pub data Whereabouts { gate: Gate, time: Time }
+
+pub data Walks {
+  between: Map<(Gate, Gate), Minutes> = Map(),
+  by_airport: Map<Text, Minutes> = Map(),  // for any two gates that `between` leaves out
+}
+
+pub data Timetable { flights: List<Flight> = [], walks: Walks = Walks {} }
+
+pub data MissingWalk { from: Gate, to: Gate }
+
+// Reads the name of an airport, a gate or a flight. Its case is ignored, or "ord" would quietly be
+// another airport than "ORD".
+pub fn parse_name(text: Str) -> Text? {
+  if text.is_empty() or text.chars.any(c => c == '/' or c.is_space() or c.is_unsafe_to_print()) {
+    return none
+  }
+
+  text.upper_ascii()
+}
+
+pub Gate is Shown {
+  fn text(self) -> Text { "{@airport}/{@name}" }
+}
+
+pub Gate is FromText {
+  misfit = "must be an airport and a gate, such as ORD/B2"
+
+  fn read(text: Str) -> Gate? {
+    (airport, name) = text.cut('/')
+    Gate { airport: try parse_name(airport), name: try parse_name(try name) }
+  }
+}
+
+// Returns where this fate leaves a passenger, and when they find out.
+pub fn Flight.leaves(self, fate: Fate) -> Whereabouts {
+  match fate {
+    :cancelled => Whereabouts { gate: @from, time: @closes }
+    :lands(time) => Whereabouts { gate: @to, time }
+  }
+}
+
+// Returns none if the timetable doesn't say. A walk is never guessed.
+pub fn Walks.minutes(self, from: Gate, to: Gate) -> Minutes? {
+  if @between.get((from, to)) is some(minutes) { return minutes }
+  if @between.get((to, from)) is some(minutes) { return minutes }
+  if from == to { 0 } else { @by_airport.get(from.airport) }
+}
+
+// Whether a passenger is at the flight's airport, and would reach its gate before that closes.
+pub spec fn has_time(walks: Walks, here: Whereabouts, flight: Flight) -> Bool {
+  here.gate.airport == flight.from.airport
+    and walks.minutes(here.gate, flight.from) is some(walk)
+    and here.time.minutes + walk < flight.closes.minutes
+}
+
+// Fails if the answer hangs on a walk that the timetable doesn't give.
+pub fn Walks.can_catch(self, here: Whereabouts, flight: Flight) -> Bool {
+  claim if succeeds { result == has_time(self, here, flight) }
+  claim if fails { @minutes(here.gate, flight.from) is none }
+
+  if here.time.minutes >= flight.closes.minutes { return false }
+  if here.gate.airport != flight.from.airport { return false }
+  walk = @minutes(here.gate, flight.from) else fail MissingWalk { from: here.gate, to: flight.from }
+  here.time.minutes + walk < flight.closes.minutes
+}
