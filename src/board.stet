@@ -1,0 +1,84 @@
+// One airport's departures, ranked by their odds.
+import big { power }
+import ./chance { certain }
+import ./odds { Odds, can_arrive, is_no_worse }
+import ./timetable { Flight, Walks, Whereabouts, has_time }
+
+part proofs/board
+
+// A flight, and the odds for a passenger who's at its gate and chooses well from then on.
+pub data Offer { flight: Flight, odds: Odds }
+
+pub type Board { pub readonly offers: List<Frozen<Offer>> }
+  // The best come first.
+  claim every i in 0..@offers.size {
+    every j in i..@offers.size { is_no_worse(@offers[i].odds, @offers[j].odds) }
+  }
+
+pub fn Board.new() -> Board {
+  claim result.offers.is_empty()
+
+  Board { offers: [] }
+}
+
+// The new offer goes ahead of any that it ties with.
+pub fn Board.add(edit self, take offer: Frozen<Offer>) {
+  claim @offers.has(old offer)
+  claim every kept in old @offers { @offers.has(kept) }
+
+  var low = 0, high = @offers.size
+  while low < high {
+    invariant 0 <= low <= high <= @offers.size
+    invariant low == 0 or is_no_worse(@offers[low - 1].odds, offer.odds)
+    invariant high == @offers.size or is_no_worse(offer.odds, @offers[high].odds)
+
+    middle = low + (high - low) / 2
+    if @offers[middle].odds.beats(offer.odds) { low = middle + 1 } else { high = middle }
+  }
+
+  prove every i in 0..low { is_no_worse(@offers[i].odds, offer.odds) } by {
+    ranking_is_transitive(@offers[i].odds, @offers[low - 1].odds, offer.odds)
+  }
+
+  prove every i in low..@offers.size { is_no_worse(offer.odds, @offers[i].odds) } by {
+    ranking_is_transitive(offer.odds, @offers[low].odds, @offers[i].odds)
+  }
+
+  @offers.insert(low, offer)
+}
+
+// Returns the best flight that can be caught from here, or none if none of them could get the
+// passenger there.
+pub fn Board.best(self, walks: Walks, here: Whereabouts) -> Frozen<Offer>? {
+  claim if succeeds and result is some(chosen) {
+    @offers.has(chosen) and has_time(walks, here, chosen.flight) and can_arrive(chosen.odds)
+  }
+
+  claim if succeeds {
+    every offer in @offers {
+      if has_time(walks, here, offer.flight) {
+        if result is some(chosen) {
+          is_no_worse(chosen.odds, offer.odds)
+        } else {
+          not can_arrive(offer.odds)
+        }
+      }
+    }
+  }
+
+  for at, offer in @offers {
+    invariant every i in 0..at { not has_time(walks, here, @offers[i].flight) }
+
+    if offer.odds.is_hopeless() {
+      prove every i in at..@offers.size { not can_arrive(@offers[i].odds) } by {
+        hopeless_ranks_last(offer.odds, @offers[i].odds)
+      }
+
+      return none
+    }
+
+    if walks.can_catch(here, offer.flight) { return offer }
+  }
+
+  none
+}
