@@ -88,3 +88,15 @@ pub fn Walks.can_catch(self, here: Whereabouts, flight: Flight) -> Bool {
   walk = @minutes(here.gate, flight.from) else fail MissingWalk { from: here.gate, to: flight.from }
   here.time.minutes + walk < flight.closes.minutes
 }
+
+// Lists each gate that a flight or a walk names, as often as it's named.
+fn Timetable.gates(self) -> List<Gate> {
+  @flights.flat_map(flight => [flight.from, flight.to])
+    + @walks.between.keys().flat_map(((from, to)) => [from, to])
+}
+
+pub fn Timetable.has_gate(self, gate: Gate) -> Bool { @gates().has(gate) }
+
+pub fn Timetable.has_airport(self, airport: Str) -> Bool {
+  @walks.by_airport.has(airport) or @gates().any(gate => gate.airport == airport)
+}

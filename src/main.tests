@@ -1,0 +1,89 @@
+// These tests run the real main on a simulated machine.
+import server/scenarios { CommandResult, run_command }
+
+const evening: [u8] = embed "../examples/evening.txt"
+const to_seattle = "--from BOS/desk --at 15:30 --to sea --by 01:30+1"
+
+fn with_tool(scene: fn()) {
+  scenarios.run(main, autostart: false, files: [("evening.txt", evening.utf8_lossy())], scene)
+}
+
+// Runs the trip to Seattle. An option that's given again overrides the trip's.
+fn run_trip(options: Str = "") -> CommandResult {
+  run_command("evening.txt {to_seattle} {options}")
+}
+
+fn refusal(message: Str) -> CommandResult {
+  CommandResult { exit_code: 2, stderr: "odds: {message}\n" }
+}
+
+test "each first flight is listed, and the best is recommended" with scenarios {
+  expected = """
+    From BOS/DESK at 15:30 to SEA by 01:30+1
+
+    Book NE205: on time 89.82%, overnight 0.19%.
+
+    First flight  Gate  Closes  Departs  To   Due    On time    Late  Overnight
+    NE205         A7    16:05   16:20    DEN  20:50   89.82%   9.99%      0.19%
+    NE209         A7    17:15   17:30    DEN  22:00   63.75%  32.80%      3.46%
+    NE101         A1    15:45   16:00    ORD  18:40   61.20%   0.20%     38.60%
+
+    """
+  with_tool(() => {
+    expect run_trip() == CommandResult { stdout: expected }
+    expect run_command("- {to_seattle}", input: evening) == run_trip()
+  })
+}
+
+test "a first flight needs time for the walk too" with scenarios {
+  with_tool(() => {
+    expect run_trip("--at 15:39").stdout.contains("NE101")
+    expect not run_trip("--at 15:40").stdout.contains("NE101")
+  })
+}
+
+// By hand, from BOS/A7 NE209 strands the passenger in 3% + 75% * 1% * 2% + 22% * 2% of cases.
+test "--exact prints every digit" with scenarios {
+  with_tool(() => {
+    expect run_trip("--at 16:30 --exact").stdout
+      .contains("Book NE209: on time 63.75%, overnight 3.455%.")
+  })
+}
+
+test "bad news is said plainly" with scenarios {
+  with_tool(() => {
+    expect run_trip("--by 20:00").stdout
+      .contains("No flight can meet the deadline. Book NE205: on time 0.00%, overnight 0.19%.")
+    expect run_trip("--last-boarding 22:25").stdout
+      .contains("Left out as tomorrow's: 1 flight closing after 22:25\n")
+    expect run_trip("--at 18:00") == CommandResult {
+      stdout: "From BOS/DESK at 18:00 to SEA by 01:30+1\n\n"
+        + "No flight can get to SEA tonight. Stay overnight.\n",
+    }
+  })
+}
+
+test "a trip that makes no sense is refused" with scenarios {
+  hint = "(after midnight, write a time as 00:15+1)"
+  with_tool(() => {
+    expect run_trip("--from BOS/A9")
+      == refusal("--from: the timetable has no flight or walk at BOS/A9")
+    expect run_trip("--to SAE") == refusal("--to: the timetable has no airport SAE")
+    expect run_trip("--to BOS") == refusal("the passenger is already at BOS")
+    expect run_trip("--by 01:30") == refusal("--by is before --at {hint}")
+    expect run_trip("--last-boarding 01:30") == refusal("--last-boarding is before --at {hint}")
+    expect run_trip("--at 1530")
+      == refusal("--at must be a time such as 18:30, or 00:15+1 after midnight (see --help)")
+  })
+}
+
+test "a timetable that can't be used is refused" with scenarios {
+  with_tool(() => {
+    expect run_command("gone {to_seattle}") == refusal(`"gone": no such file or folder`)
+    expect run_command("- {to_seattle}", input: [0xff]) == refusal("the timetable isn't UTF-8 text")
+    expect run_command("- {to_seattle}", input: "\nwalk BOS soon")
+      == refusal(`line 2: "soon" isn't a number of minutes`)
+    expect run_command("- {to_seattle}", input: evening.replace("walk ORD", "#"))
+      == refusal(`the timetable needs a line "walk ORD/B2 ORD/C7 MINUTES" or "walk ORD MINUTES"`)
+  })
+}

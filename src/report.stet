@@ -1,0 +1,55 @@
+// Words the answer for the help desk.
+import unicode { Align }
+import ./board { Offer }
+import ./chance { Chance }
+import ./plan { Plan, Trip }
+import ./timetable { Flight }
+
+pub type Digits = rounded | exact
+
+fn Digits.percent(self, chance: Chance) -> Text {
+  match self {
+    :rounded => chance.rounded()
+    :exact => chance.exact()
+  }
+}
+
+// Says what was asked, and whether any flights were left out as tomorrow's.
+pub fn heading(trip: Trip, flights: [Flight]) -> Text {
+  route = "From {trip.start.gate} at {trip.start.time} to {trip.destination} by {trip.deadline}\n"
+  count = flights.count(flight => trip.is_tomorrow(flight))
+  if count == 0 { return route }
+  left_out = count.with_noun("flight", "flights")
+  "{route}Left out as tomorrow's: {left_out} closing after {trip.last_boarding}\n"
+}
+
+pub fn recommendation(plan: Plan, digits: Digits) -> Text {
+  :go_to(offer) = plan.advise(plan.trip.start)
+    else return "No flight can get to {plan.trip.destination} tonight. Stay overnight.\n"
+  on_time = digits.percent(offer.odds.on_time_chance())
+  overnight = digits.percent(offer.odds.stranded_chance())
+  warning = if offer.odds.on_time.is_zero() { "No flight can meet the deadline. " } else { "" }
+  "{warning}Book {offer.flight.name}: on time {on_time}, overnight {overnight}.\n"
+}
+
+pub fn first_flights(offers: [Frozen<Offer>], digits: Digits) -> Text {
+  var rows: List<List<Text>> = [
+    ["First flight", "Gate", "Closes", "Departs", "To", "Due", "On time", "Late", "Overnight"],
+  ]
+  for offer in offers {
+    flight = offer.flight
+    rows.push([
+      flight.name,
+      flight.from.name,
+      "{flight.closes}",
+      "{flight.departs}",
+      flight.to.airport,
+      "{flight.due}",
+      digits.percent(offer.odds.on_time_chance()),
+      digits.percent(offer.odds.late_chance()),
+      digits.percent(offer.odds.stranded_chance()),
+    ])
+  }
+
+  unicode.format_table(rows, List.filled(6, Align.left) + List.filled(3, Align.right))
+}
