@@ -2,11 +2,12 @@
 import cli
 import io
 import system
+import ./card { Card }
 import ./clock { Time }
 import ./parse { BadLine }
 import ./plan { Plan, Trip }
 import ./report { Digits }
-import ./timetable { Gate, MissingWalk, Timetable, Whereabouts }
+import ./timetable { Flight, Gate, MissingWalk, Timetable, Whereabouts }
 
 // Works out a passenger's odds of arriving tonight, and recommends a first flight.
 data Options {
@@ -16,6 +17,7 @@ data Options {
   to: Text,  // the airport that they're going to
   by: Time,  // their deadline, such as 23:00 or 01:30+1
   last_boarding: Time = Time { minutes: 27 * 60 },  // a gate that closes later is tomorrow's
+  first: Text?,  // print the card for this first flight, in place of the best one
   exact: Bool,  // print every digit of each chance
 }
 
@@ -25,7 +27,8 @@ Options is cli.Cli {
   at as "--at TIME",
   to as "--to AIRPORT",
   by as "--by TIME",
-  last_boarding as "--last-boarding TIME"
+  last_boarding as "--last-boarding TIME",
+  first as "--first FLIGHT"
 }
 
 // A trip that makes no sense. Most are typing mistakes, which mustn't be answered with "overnight".
@@ -60,6 +63,18 @@ fn before_start(option: Str) -> BadTrip {
   BadTrip { message: "{option} is before --at (after midnight, write a time as 00:15+1)" }
 }
 
+// Returns the flight that the card starts with, or none if there's nothing to book.
+fn booked_flight(plan: Plan, wanted: Text?) -> Flight? {
+  if wanted is some(name) {
+    offers = plan.first_flights()
+    named = offers.first_where(offer => offer.flight.name == name.upper_ascii())
+      else fail BadTrip { message: "--first: {name} isn't a first flight that can be caught" }
+    return named.flight
+  }
+
+  if plan.advise(plan.trip.start) is :go_to(best) { best.flight } else { none }
+}
+
 fn answer(options: Options, text: Str) -> Text {
   schedule = parse.parse_timetable(text)
   plan = Plan.new(schedule, trip_from(options, schedule))
@@ -71,6 +86,11 @@ fn answer(options: Options, text: Str) -> Text {
     report.recommendation(plan, digits),
   ]
   if not offers.is_empty() { sections.push(report.first_flights(offers, digits)) }
+  if booked_flight(plan, options.first) is some(first) {
+    card = Card.new(plan, first)
+    sections.push(report.fallback_card(plan, card, digits))
+  }
+
   sections.join("\n")
 }
 

@@ -17,7 +17,7 @@ fn refusal(message: Str) -> CommandResult {
   CommandResult { exit_code: 2, stderr: "odds: {message}\n" }
 }
 
-test "each first flight is listed, and the best is recommended" with scenarios {
+test "each first flight is listed, and the best is recommended with its card" with scenarios {
   expected = """
     From BOS/DESK at 15:30 to SEA by 01:30+1
 
@@ -28,10 +28,42 @@ test "each first flight is listed, and the best is recommended" with scenarios {
     NE209         A7    17:15   17:30    DEN  22:00   63.75%  32.80%      3.46%
     NE101         A1    15:45   16:00    ORD  18:40   61.20%   0.20%     38.60%
 
+    Fallback card for NE205
+    Flight  If it              Chance  Then            Gate     Closes    Walk  On time  Overnight
+    NE205   lands DEN 20:40       15%  take NE310      DEN/B14  21:20    4 min   99.78%     <0.01%
+            lands DEN 20:50       55%  take NE310      DEN/B14  21:20    4 min   99.78%     <0.01%
+            lands DEN 21:30       22%  take NE320      DEN/C30  22:25   18 min   85.00%      0.02%
+            lands DEN 22:20        6%  take NE330      DEN/B14  23:30    4 min    0.00%      2.00%
+            is cancelled           2%  take NE209      BOS/A7   17:15    0 min   63.75%      3.46%
+    NE209   lands DEN 22:00       75%  take NE320      DEN/C30  22:25   18 min   85.00%      0.02%
+            lands DEN 22:45       22%  take NE330      DEN/B14  23:30    2 min    0.00%      2.00%
+            is cancelled           3%  stay overnight
+    NE310   lands SEA 00:25+1     80%  arrive on time
+            lands SEA 01:00+1   18.5%  arrive on time
+            is cancelled         1.5%  take NE320      DEN/C30  22:25   18 min   85.00%      0.02%
+    NE320   lands SEA 01:25+1     85%  arrive on time
+            lands SEA 01:55+1     14%  arrive late
+            is cancelled           1%  take NE330      DEN/B14  23:30   18 min    0.00%      2.00%
+    NE330   lands SEA 02:35+1     90%  arrive late
+            lands SEA 02:55+1      8%  arrive late
+            is cancelled           2%  stay overnight
+
     """
   with_tool(() => {
     expect run_trip() == CommandResult { stdout: expected }
     expect run_command("- {to_seattle}", input: evening) == run_trip()
+  })
+}
+
+test "--first prints another flight's card, and still recommends the best" with scenarios {
+  with_tool(() => {
+    output = run_trip("--first ne101").stdout
+    expect output.contains("Book NE205:") and output.contains("Fallback card for NE101\n")
+    expect output.contains("lands ORD 19:05       25%  stay overnight\n")
+    expect run_trip("--first NE310")
+      == refusal("--first: NE310 isn't a first flight that can be caught")
+    expect run_trip("--first NE101 --at 15:40")
+      == refusal("--first: NE101 isn't a first flight that can be caught")
   })
 }
 

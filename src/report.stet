@@ -1,9 +1,12 @@
 // Words the answer for the help desk.
 import unicode { Align }
 import ./board { Offer }
+import ./card { Card }
 import ./chance { Chance }
-import ./plan { Plan, Trip }
-import ./timetable { Flight }
+import ./clock { Time }
+import ./odds
+import ./plan { Advice, Plan, Trip }
+import ./timetable { Flight, Whereabouts }
 
 pub type Digits = rounded | exact
 
@@ -52,4 +55,51 @@ pub fn first_flights(offers: [Frozen<Offer>], digits: Digits) -> Text {
   }
 
   unicode.format_table(rows, List.filled(6, Align.left) + List.filled(3, Align.right))
+}
+
+pub fn fallback_card(plan: Plan, card: Card, digits: Digits) -> Text {
+  var lines: List<List<Text>> = [
+    ["Flight", "If it", "Chance", "Then", "Gate", "Closes", "Walk", "On time", "Overnight"],
+  ]
+  for leg in card.legs {
+    for at, row in leg.rows {
+      event = match row.outcome.fate {
+        :lands(time) => "lands {leg.flight.to.airport} {time}"
+        :cancelled => "is cancelled"
+      }
+
+      name = if at == 0 { leg.flight.name } else { "" }
+      here = leg.flight.leaves(row.outcome.fate)
+      lines.push(
+        [name, event, Chance.of(row.outcome.weight).exact()]
+          + advice_cells(plan, here, row.advice, digits)
+      )
+    }
+  }
+
+  alignments: List<Align> = [:left, :left, :right, :left, :left, :left, :right, :right, :right]
+  "Fallback card for {card.first().name}\n{unicode.format_table(lines, alignments)}"
+}
+
+fn advice_cells(plan: Plan, here: Whereabouts, advice: Advice, digits: Digits) -> List<Text> {
+  match advice {
+    :arrived(time) => ["arrive {punctuality(plan.trip, time)}"]
+    :stay_overnight => ["stay overnight"]
+    :go_to(next) => {
+      walk = plan.walks.minutes(here.gate, next.flight.from)
+        else panic("a flight is only advised if the walk to it is known")
+      [
+        "take {next.flight.name}",
+        "{next.flight.from}",
+        "{next.flight.closes}",
+        "{walk} min",
+        digits.percent(next.odds.on_time_chance()),
+        digits.percent(next.odds.stranded_chance()),
+      ]
+    }
+  }
+}
+
+fn punctuality(trip: Trip, arrival: Time) -> Str {
+  if odds.is_on_time(arrival, trip.deadline) { "on time" } else { "late" }
 }
