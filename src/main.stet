@@ -2,6 +2,7 @@
 import cli
 import io
 import system
+import ./arrivals { Arrivals }
 import ./card { Card }
 import ./clock { Time }
 import ./parse { BadLine }
@@ -89,6 +90,7 @@ fn answer(options: Options, text: Str) -> Text {
   if booked_flight(plan, options.first) is some(first) {
     card = Card.new(plan, first)
     sections.push(report.fallback_card(plan, card, digits))
+    sections.push(report.arrival_times(plan.trip, first, Arrivals.of(card), digits))
   }
 
   sections.join("\n")

@@ -48,6 +48,16 @@ test "each first flight is listed, and the best is recommended with its card" wi
             lands SEA 02:55+1      8%  arrive late
             is cancelled           2%  stay overnight
 
+    Arrivals with NE205
+    Time       Chance  By then
+    00:25+1    56.00%   56.00%  on time
+    01:00+1    12.95%   68.95%  on time
+    01:25+1    20.87%   89.82%  on time
+    01:55+1     3.44%   93.25%  late
+    02:35+1     6.02%   99.27%  late
+    02:55+1     0.53%   99.81%  late
+    overnight   0.19%
+
     """
   with_tool(() => {
     expect run_trip() == CommandResult { stdout: expected }

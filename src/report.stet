@@ -1,5 +1,7 @@
 // Words the answer for the help desk.
+import big { Nat }
 import unicode { Align }
+import ./arrivals { Arrivals }
 import ./board { Offer }
 import ./card { Card }
 import ./chance { Chance }
@@ -102,4 +104,20 @@ fn advice_cells(plan: Plan, here: Whereabouts, advice: Advice, digits: Digits) -
 
 fn punctuality(trip: Trip, arrival: Time) -> Str {
   if odds.is_on_time(arrival, trip.deadline) { "on time" } else { "late" }
+}
+
+pub fn arrival_times(trip: Trip, first: Flight, arrivals: Arrivals, digits: Digits) -> Text {
+  var lines: List<List<Text>> = [["Time", "Chance", "By then"]], so_far = Nat.zero()
+  for (time, count) in arrivals.by_time {
+    so_far = so_far.add(count)
+    lines.push([
+      "{time}",
+      digits.percent(arrivals.chance(count)),
+      digits.percent(arrivals.chance(so_far)),
+      punctuality(trip, time),
+    ])
+  }
+
+  lines.push(["overnight", digits.percent(arrivals.chance(arrivals.stranded))])
+  "Arrivals with {first.name}\n{unicode.format_table(lines, [:left, :right, :right])}"
 }
