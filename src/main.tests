@@ -1,5 +1,6 @@
 // These tests run the real main on a simulated machine.
 import server/scenarios { CommandResult, run_command }
+import ./model
 
 const evening: [u8] = embed "../examples/evening.txt"
 const to_seattle = "--from BOS/desk --at 15:30 --to sea --by 01:30+1"
@@ -128,4 +129,31 @@ test "a timetable that can't be used is refused" with scenarios {
     expect run_command("- {to_seattle}", input: evening.replace("walk ORD", "#"))
       == refusal(`the timetable needs a line "walk ORD/B2 ORD/C7 MINUTES" or "walk ORD MINUTES"`)
   })
+}
+
+fn answer_for(arguments: Str, timetable_text: Str) -> Text {
+  result = run_command(arguments, input: timetable_text)
+  expect result.exit_code == 0
+  result.stdout
+}
+
+fn check_day(day: model.Day) {
+  output = answer_for(day.arguments(), day.text())
+  model.check_first_flights(day, output)
+  for service in day.first_choices() {
+    with_card = answer_for("{day.arguments()} --first {service.name}", day.text())
+    model.check_card(day, service.name, with_card)
+  }
+
+  // The order of the timetable's lines makes no difference.
+  expect answer_for(day.arguments(), day.text().lines().reversed().join("\n")) == output
+}
+
+test "the odds and the cards match the slow models" (seed: u64) with scenarios {
+  with_tool(() => check_day(model.random_day(seed)))
+}
+
+test "they match on a fixed run of days too" with scenarios {
+  set_time_limit(120s)
+  with_tool(() => for seed in 0..400 { check_day(model.random_day(u64(seed))) })
 }
