@@ -6,6 +6,8 @@ import ./timetable { Flight, Outcome, Walks }
 pub data Row { outcome: Outcome, advice: Advice }
 
 pub type Leg { pub readonly flight: Flight, pub readonly rows: List<Row> }
+  // There's a row for every outcome of the flight.
+  claim @rows.map(row => row.outcome) == @flight.outcomes
   claim @rows.sum(row => row.outcome.weight) == certain
 
 // The first leg is the booked flight, and the rest are in the order that their gates close.
@@ -26,9 +28,16 @@ pub spec fn is_safe(walks: Walks, flight: Flight, row: Row) -> Bool {
     and free_at.minutes + walk < next.flight.closes.minutes
 }
 
+// Every leg of every card is made here.
 fn Leg.new(plan: Plan, flight: Flight) -> Leg {
   claim if succeeds { result.flight == flight }
-  claim if succeeds { result.rows.map(row => row.outcome) == flight.outcomes }
+
+  // **No second sight.** A row has the plan's advice for the gate and the time that it leaves the
+  // passenger at, and so depends on nothing else that happens.
+  claim if succeeds {
+    every row in result.rows { row.advice == plan.advise(flight.leaves(row.outcome.fate)) }
+  }
+
   claim if succeeds {
     every row in result.rows { is_safe(plan.walks, flight, row) }
   }

@@ -45,9 +45,19 @@ pub fn Odds.of_arrival(arrival: Time, deadline: Time) -> Odds {
   Odds { depth: 0, on_time, late, stranded: zero, arrival_minutes, flights_tried: zero }
 }
 
+// What one of a branch's counts adds to an average, in counts out of `whole(depth + 1)`.
+pub spec fn share(branch: Branch, count: Nat, depth: Int) -> Int {
+  count.value() * (power(certain, depth - branch.odds.depth) * branch.weight)
+}
+
 // Returns the odds of trying a flight: the average of its branches, each by its weight.
 pub fn Odds.of_flight(branches: [Branch]) -> Odds {
   proved require branches.sum(branch => branch.weight) == certain
+  claim every branch in branches { branch.odds.depth < result.depth }
+  claim result.on_time.value()
+    == branches.sum(branch => share(branch, branch.odds.on_time, result.depth - 1))
+  claim result.stranded.value()
+    == branches.sum(branch => share(branch, branch.odds.stranded, result.depth - 1))
 
   var depth: Size = 0
   for branch in branches { depth = max(depth, branch.odds.depth) }
@@ -57,6 +67,8 @@ pub fn Odds.of_flight(branches: [Branch]) -> Odds {
   for at, branch in branches {
     invariant on_time.value() + late.value() + stranded.value()
       == branches[..at].sum(done => done.weight) * power(certain, depth)
+    invariant on_time.value() == branches[..at].sum(done => share(done, done.odds.on_time, depth))
+    invariant stranded.value() == branches[..at].sum(done => share(done, done.odds.stranded, depth))
 
     odds = branch.odds
     factor = whole(depth - odds.depth).mul(Nat.from_u64(u64(branch.weight)))
