@@ -1,0 +1,72 @@
+#!/usr/bin/env python3
+"""Runs the built program on large timetables, and checks its exact chances with Python's fractions."""
+import os
+import random
+import subprocess
+import sys
+from fractions import Fraction
+
+if hasattr(sys, "set_int_max_str_digits"):
+    sys.set_int_max_str_digits(0)
+
+
+def clock(minute):
+    return f"{minute // 60 % 24:02}:{minute % 60:02}+{minute // 1440}"
+
+
+def chance(percent):
+    return Fraction(percent.rstrip("%")) / 100
+
+
+def run(lines, trip):
+    """Returns the best first flight's chances of being on time and stranded, once they add up."""
+    output = subprocess.run(
+        [os.environ["PROGRAM"], "-", "--exact", *trip.split()],
+        input="\n".join(lines), stdout=subprocess.PIPE, text=True, check=True, timeout=120,
+    ).stdout
+    _, _, first_flights, _, arrivals = output.split("\n\n")
+
+    odds = [[chance(cell) for cell in row.split()[6:]] for row in first_flights.splitlines()[1:]]
+    assert all(sum(row) == 1 for row in odds)
+    on_time, _, stranded = odds[0]
+    assert on_time == max(row[0] for row in odds)
+
+    rows = [row.split() for row in arrivals.splitlines()[2:]]
+    assert sum(chance(row[1]) for row in rows) == 1
+    assert sum(chance(row[1]) for row in rows if row[3:] == ["on", "time"]) == on_time
+    assert chance(rows[-1][1]) == stranded
+    return on_time, stranded
+
+
+def check_a_whole_country():
+    """30,000 flights among 300 airports, with the low numbers as hubs."""
+    rng = random.Random(1)
+    lines = [f"walk P{airport} 15" for airport in range(300)] + ["walk P3/DESK P3/G0 3"]
+    for number in range(30_000):
+        origin = int(300 * rng.random() ** 2)
+        target = (origin + rng.randrange(1, 300)) % 300
+        closes = rng.randrange(300, 1440)
+        lines.append(
+            f"flight F{number} P{origin}/G{rng.randrange(60)} {clock(closes)} {clock(closes + 15)}"
+            f" P{target}/G{rng.randrange(60)} {clock(closes + rng.randrange(60, 300))}"
+            " -10=20% +0=48.7655% +15=15% +45=10% +120=5% cancelled=1.2345%"
+        )
+    on_time, _ = run(lines, "--from P3/DESK --at 05:00 --to P299 --by 14:00")
+    assert 0 < on_time < 1
+
+
+def check_the_longest_fallback_chain():
+    """A flight closes every minute of the day, and each falls back on the next."""
+    lines = [
+        f"flight F{minute} A/1 {clock(minute)} {clock(minute)} Z/1 {clock(minute + 60)}"
+        " +0=0.1001% cancelled=99.8999%"
+        for minute in range(1, 1440)
+    ]
+    on_time, stranded = run(lines, "--from A/1 --at 00:00 --to Z --by 13:00")
+    cancelled = chance("99.8999%")
+    assert on_time == 1 - cancelled**720
+    assert stranded == cancelled**1439
+
+
+check_a_whole_country()
+check_the_longest_fallback_chain()
