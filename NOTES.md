@@ -14,3 +14,15 @@
 4. No other flight that I could catch gives me a better chance of being on time, and I'm not told to give up while one could still get me there.
 5. The odds that I'm quoted are the odds that I get by following the card.
 6. I'm never shown 100% for something that might not happen, or 0% for something that might.
+
+## Other rules
+- Landing exactly at the deadline is on time.
+- Flights with the same chance of being on time are ranked by the lower overnight chance, then the earlier average arrival, then fewer flights tried on average, then the earlier gate closing, then the name. The order of the timetable's lines never matters.
+- The passenger can switch to any flight that they can reach, on any airline, and there's always a seat.
+- Every first flight that can be caught is listed, even a dead end, but one with no chance of arriving is never advised.
+- The journey ends at the first landing at the destination airport, with no walk.
+- Staying at one gate takes no time, unless a walk from that gate to itself is given. Walks aren't chained through a third gate, and there are none between airports.
+- A missing walk is asked for one at a time, and may be for a flight that this passenger would turn out not to need.
+- Names ignore ASCII case, and are printed in capitals. Each flight needs a name of its own, even two legs with one flight number.
+- A starting gate or a destination that the timetable never names is refused as a likely typing mistake. So is a deadline or a last boarding that's before the start.
+- A flight may land early, but not before it departs. An outcome with a chance of 0% is ignored.
