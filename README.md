@@ -65,6 +65,6 @@ These hold for every answer that's worked out:
 That the backward pass as a whole finds the best possible odds, and that following the card gives
 those odds and arrival times, are tested against two slow models on generated timetables. One tries
 every choice, and the other follows the printed card through every way that the day could go.
-Reading the timetable and the options, looking up a walk, when input is refused, the later
-tie-breaks and the printed text are only tested too. A script runs 30,000 flights, and a chain of
-1,439 fallbacks.
+Reading the timetable and the options, looking up a walk, where and when an outcome leaves the
+passenger, when input is refused, the later tie-breaks and the printed text are only tested too. A
+script runs 30,000 flights, and a chain of 1,439 fallbacks.

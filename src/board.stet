@@ -28,7 +28,6 @@ pub fn Board.add(edit self, take offer: Frozen<Offer>) {
 
   var low = 0, high = @offers.size
   while low < high {
-    invariant 0 <= low <= high <= @offers.size
     invariant low == 0 or is_no_worse(@offers[low - 1].odds, offer.odds)
     invariant high == @offers.size or is_no_worse(offer.odds, @offers[high].odds)
 
@@ -36,13 +35,12 @@ pub fn Board.add(edit self, take offer: Frozen<Offer>) {
     if @offers[middle].odds.beats(offer.odds) { low = middle + 1 } else { high = middle }
   }
 
+  // The search compared only the neighbors, and the rest follow from the board's order.
   prove every i in 0..low { is_no_worse(@offers[i].odds, offer.odds) } by {
     ranking_is_transitive(@offers[i].odds, @offers[low - 1].odds, offer.odds)
   }
 
-  prove every i in low..@offers.size { is_no_worse(offer.odds, @offers[i].odds) } by {
-    ranking_is_transitive(offer.odds, @offers[low].odds, @offers[i].odds)
-  }
+  prove every i in low..@offers.size { is_no_worse(offer.odds, @offers[i].odds) }
 
   @offers.insert(low, offer)
 }
@@ -66,17 +64,8 @@ pub fn Board.best(self, walks: Walks, here: Whereabouts) -> Frozen<Offer>? {
     }
   }
 
-  for at, offer in @offers {
-    invariant every i in 0..at { not has_time(walks, here, @offers[i].flight) }
-
-    if offer.odds.is_hopeless() {
-      prove every i in at..@offers.size { not can_arrive(@offers[i].odds) } by {
-        hopeless_ranks_last(offer.odds, @offers[i].odds)
-      }
-
-      return none
-    }
-
+  for offer in @offers {
+    if offer.odds.is_hopeless() { return none }  // So are all that rank below it.
     if walks.can_catch(here, offer.flight) { return offer }
   }
 

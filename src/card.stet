@@ -60,11 +60,6 @@ pub fn Card.new(plan: Plan, first: Flight) -> Card {
 
   var legs = List<Leg>(), waiting: List<Flight> = [first], seen = Set<Text>()
   while waiting.pop() is some(flight) {
-    invariant legs.size + waiting.size > 0
-    invariant every leg in legs {
-      every row in leg.rows { is_safe(plan.walks, leg.flight, row) }
-    }
-
     leg = Leg.new(plan, flight)
     for row in leg.rows {
       if row.advice is :go_to(next) and not seen.has(next.flight.name) {

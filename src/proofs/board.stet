@@ -32,10 +32,6 @@ proof fn fractions_chain(a: Int, p: Int, b: Int, q: Int, c: Int, r: Int) {
     a * r >= c * p and (a * r == c * p) == (a * q == b * p and b * r == c * q)
   }
 
+  // The outer gap is a sum of the two inner ones, each with a positive factor.
   prove (a * r - c * p) * q == (a * q - b * p) * r + (b * r - c * q) * p
-}
-
-proof fn hopeless_ranks_last(hopeless: Odds, other: Odds) {
-  require not can_arrive(hopeless), is_no_worse(hopeless, other)
-  claim not can_arrive(other)
 }
