@@ -93,6 +93,20 @@ test "--exact prints every digit" with scenarios {
   })
 }
 
+test "a card has every digit of an outcome's chance, and of its odds with --exact" with scenarios {
+  flights = """
+    flight IN  A/1 09:45 10:00 H/1 11:00 +0=99.9999% cancelled=0.0001%
+    flight OUT H/1 11:20 11:35 Z/1 13:00 +0=87.6543% cancelled=12.3457%
+    walk H/1 H/1 3
+    """
+  trip = "- --from A/1 --at 09:00 --to Z --by 13:00"
+  row = "lands H 11:00  99.9999%  take OUT        H/1   11:20   3 min"
+  with_tool(() => {
+    expect answer_for(trip, flights).contains("{row}   87.65%     12.35%\n")
+    expect answer_for("{trip} --exact", flights).contains("{row}  87.6543%   12.3457%\n")
+  })
+}
+
 test "bad news is said plainly" with scenarios {
   with_tool(() => {
     expect run_trip("--by 20:00").stdout

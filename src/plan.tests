@@ -65,6 +65,19 @@ test "nobody is sent on a needless round trip, or to a flight that's sure to be 
   expect plan.summary() == "REAL 100% 0%, OFF 100% 0%, OUT 100% 0%"
 }
 
+// All four land at 12:00, whenever they're due. Neither way of sorting the due times or the
+// departures gives the order of the names.
+test "equal odds go to the gate that closes first, and then by name" {
+  plan = plan_for("""
+    flight Y     A/1 10:00 10:20 Z/1 12:00 +0=100%
+    flight W     A/1 10:00 10:15 Z/1 11:50 +10=100%
+    flight X     A/1 10:00 10:25 Z/1 12:10 -10=100%
+    flight ZIPPY A/1 09:59 10:30 Z/1 12:00 +0=100%
+    """)
+  expect plan.summary() == "ZIPPY 100% 0%, W 100% 0%, X 100% 0%, Y 100% 0%"
+  expect plan.advice_at("A/1", "09:59") == "W"
+}
+
 test "a dead end is listed, but never advised" {
   plan = plan_for("flight X A/1 10:00 10:15 B/1 11:00 +0=100%")
   expect plan.summary() == "X 0% 100%"

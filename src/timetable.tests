@@ -37,6 +37,13 @@ test "a walk takes as long either way, and overrides the airport's" {
   expect walks.minutes(gate("DEN/B2"), gate("DEN/C7")) is none
 }
 
+test "a walk from a gate to itself takes the time that's given" {
+  walks = Walks { between: Map.of_pairs([((gate("ORD/C7"), gate("ORD/C7")), 5)]) }
+  expect walks.minutes(gate("ORD/C7"), gate("ORD/C7")) == 5
+  expect walks.can_catch(at("ORD/C7", 594), onward())
+  expect not walks.can_catch(at("ORD/C7", 595), onward())
+}
+
 test "reaching the gate as it closes is too late" {
   expect one_walk().can_catch(at("ORD/B2", 587), onward())
   expect not one_walk().can_catch(at("ORD/B2", 588), onward())
