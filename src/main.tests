@@ -1,5 +1,6 @@
 // These tests run the real main on a simulated machine.
 import server/scenarios { CommandResult, run_command }
+import ./days
 import ./model
 
 const evening: [u8] = embed "../examples/evening.txt"
@@ -151,10 +152,10 @@ fn answer_for(arguments: Str, timetable_text: Str) -> Text {
   result.stdout
 }
 
-fn check_day(day: model.Day) {
+fn check_day(day: days.Day) {
   output = answer_for(day.arguments(), day.text())
   model.check_first_flights(day, output)
-  for service in day.first_choices() {
+  for service in model.first_choices(day) {
     with_card = answer_for("{day.arguments()} --first {service.name}", day.text())
     model.check_card(day, service.name, with_card)
   }
@@ -164,10 +165,10 @@ fn check_day(day: model.Day) {
 }
 
 test "the odds and the cards match the slow models" (seed: u64) with scenarios {
-  with_tool(() => check_day(model.random_day(seed)))
+  with_tool(() => check_day(days.random_day(seed)))
 }
 
 test "they match on a fixed run of days too" with scenarios {
   set_time_limit(120s)
-  with_tool(() => for seed in 0..400 { check_day(model.random_day(u64(seed))) })
+  with_tool(() => for seed in 0..400 { check_day(days.random_day(u64(seed))) })
 }

@@ -1,71 +1,36 @@
 // Checks what the command prints against two slow models, on generated timetables. The models use
 // none of the program's code.
 //
-// Chances come in quarters, so with at most 10 flights every chance is a whole number of 4^-10ths.
-import random
+// A chance is a whole number of `one`ths, since a journey has no more than `max_flights` flights.
+import big { Integer }
+import ./days { Case, Day, Service, airport_of, clock, destination, max_flights, million }
 
-const max_flights = 10
-const one = 1 << (2 * max_flights)
+const zero = Integer.from_int(0)
+const one = Integer.from_int(million).pow(max_flights)
 
-// Airports are numbered 0 to 3, and the trip is from 0 to 3. Gate `g` is at airport `g / 2`.
-const destination = 3
-
-// A delay of none is a cancellation.
-pub data Case { delay: Int?, quarters: Int }
-pub data Service { name: Text, from: Int, to: Int, closes: Int, due: Int, cases: List<Case> }
-pub data Day { services: List<Service>, walks: List<Int>, deadline: Int, last_boarding: Int }
-
-// Times are a few minutes apart, so that many connections are made or missed by a single minute.
-pub fn random_day(seed: u64) -> Day {
-  var rng = random.new(seed), services = List<Service>()
-  for number in 0..4 + rng.below(max_flights - 3) {
-    from = rng.below(3)
-    to = (from + 1 + rng.below(3)) % 4
-    closes = 3 * from + rng.below(9)
-    var cases = List<Case>(), left = 4
-    for delay in [some(0), none, some(1), some(4)] {
-      quarters = if delay == 4 { left } else { rng.below(left + 1) }
-      if quarters > 0 { cases.push(Case { delay, quarters }) }
-      left -= quarters
-    }
-
-    services.push(Service {
-      name: "F{number}",
-      from: 2 * from + rng.below(2),
-      to: 2 * to + rng.below(2),
-      closes,
-      due: closes + rng.below(3),
-      cases,
-    })
-  }
-
-  walks = List.filled_by(4, _ => rng.below(3))
-  Day { services, walks, deadline: 4 + rng.below(14), last_boarding: 10 + rng.below(8) }
+// Returns this case's share of an amount.
+fn share(case: Case, amount: Integer) -> Integer {
+  division = amount.mul_int(case.millionths).div_rem_floor(Integer.from_int(million))
+    else panic("a million isn't zero")
+  expect division.remainder.is_zero()
+  division.quotient
 }
 
-fn clock(minute: Int) -> Text { "10:{minute.zero_pad(2)}" }
-fn gate_name(gate: Int) -> Text { "P{gate / 2}/G{gate % 2}" }
-
-pub fn Day.text(self) -> Text {
-  var text = ""
-  for service in @services {
-    text.add("flight {service.name} {gate_name(service.from)} {clock(service.closes)}")
-    text.add(" {clock(service.closes)} {gate_name(service.to)} {clock(service.due)}")
-    for case in service.cases {
-      fate = if case.delay is some(delay) { "+{delay}" } else { "cancelled" }
-      text.add(" {fate}={25 * case.quarters}%")
-    }
-
-    text.add("\n")
+fn Day.walk(self, from: Int, to: Int) -> Int {
+  for walk in @walks {
+    if [(from, to), (to, from)].has((walk.from, walk.to)) { return walk.minutes }
   }
 
-  for airport, walk in @walks { text.add("walk P{airport}/G0 P{airport}/G1 {walk}\n") }
-  text
+  if from == to {
+    0
+  } else {
+    @airport_walks[airport_of(from)] else panic("every walk is known")
+  }
 }
 
 fn Day.can_board(self, gate: Int, minute: Int, service: Service) -> Bool {
-  walk = if gate == service.from { 0 } else { @walks[gate / 2] }
-  gate / 2 == service.from / 2 and minute + walk < service.closes <= @last_boarding
+  airport_of(gate) == airport_of(service.from)
+    and minute + @walk(gate, service.from) < service.closes <= @last_boarding
 }
 
 // Returns the gate and the minute at which this case leaves the passenger.
@@ -73,43 +38,57 @@ fn Service.ending(self, case: Case) -> (Int, Int) {
   if case.delay is some(delay) { (@to, @due + delay) } else { (@from, @closes) }
 }
 
-// The first model tries every choice at every turn. It returns the best chance of being on time,
-// and with it the best chance of arriving at all.
-fn Day.best_from(self, gate: Int, minute: Int) -> (Int, Int) {
-  if gate / 2 == destination {
-    return (if minute <= @deadline { one } else { 0 }, one)
-  }
+data Outlook { on_time: Integer = zero, arrives: Integer = zero }
 
-  choices = @services.filter(service => @can_board(gate, minute, service))
-  choices.map(service => @best_with(service)).max() else (0, 0)
+fn Outlook.late(self) -> Integer { @arrives.sub(@on_time) }
+fn Outlook.overnight(self) -> Integer { one.sub(@arrives) }
+
+fn Outlook.is_better(self, other: Outlook) -> Bool {
+  (@on_time.compare(other.on_time), @arrives.compare(other.arrives)) > (0, 0)
 }
 
-fn Day.best_with(self, service: Service) -> (Int, Int) {
-  var on_time = 0, arrives = 0
+// The first model tries every choice at every turn. It returns the best chance of being on time,
+// and with it the best chance of arriving at all.
+fn Day.best_from(self, gate: Int, minute: Int) -> Outlook {
+  if airport_of(gate) == destination {
+    return Outlook { on_time: if minute <= @deadline { one } else { zero }, arrives: one }
+  }
+
+  var best = Outlook {}
+  for service in @services.filter(service => @can_board(gate, minute, service)) {
+    outlook = @best_with(service)
+    if outlook.is_better(best) { best = outlook }
+  }
+
+  best
+}
+
+fn Day.best_with(self, service: Service) -> Outlook {
+  var outlook = Outlook {}
   for case in service.cases {
     (gate, minute) = service.ending(case)
     after = @best_from(gate, minute)
-    on_time += case.quarters * after.0
-    arrives += case.quarters * after.1
+    outlook.on_time = outlook.on_time.add(share(case, after.on_time))
+    outlook.arrives = outlook.arrives.add(share(case, after.arrives))
   }
 
-  (on_time / 4, arrives / 4)
+  outlook
 }
 
 // Writes a chance as an exact percentage, by long division.
-fn percent(chance: Int) -> Text {
-  var text = "{chance * 100 / one}", left = chance * 100 % one
-  if left > 0 { text.add(".") }
-  while left > 0 {
-    text.add("{left * 10 / one}")
-    left = left * 10 % one
+fn percent(chance: Integer) -> Text {
+  var digits = List<Text>(), left = chance.mul_int(100)
+  while digits.is_empty() or not left.is_zero() {
+    division = left.div_rem_floor(one) else panic("one isn't zero")
+    digits.push("{division.quotient}")
+    left = division.remainder.mul_int(10)
   }
 
-  "{text}%"
+  if digits.size == 1 { "{digits[0]}%" } else { "{digits[0]}.{digits[1..].join("")}%" }
 }
 
-pub fn Day.first_choices(self) -> List<Service> {
-  @services.filter(service => @can_board(0, 0, service))
+pub fn first_choices(day: Day) -> List<Service> {
+  day.services.filter(service => day.can_board(0, day.start, service))
 }
 
 fn Day.service(self, name: Str) -> Service {
@@ -128,22 +107,23 @@ fn table_rows(output: Str, title: Str, heading_lines: Int) -> List<List<Text>> {
 }
 
 pub fn check_first_flights(day: Day, output: Str) {
-  expected = day.first_choices().map(service => {
-    (on_time, arrives) = day.best_with(service)
-    "{service.name} {percent(on_time)} {percent(arrives - on_time)} {percent(one - arrives)}"
+  expected = first_choices(day).map(service => {
+    outlook = day.best_with(service)
+    chances = [outlook.on_time, outlook.late(), outlook.overnight()]
+    "{service.name} {chances.map(percent).join(" ")}"
   })
 
   printed = table_rows(output, "First flight", 1).map(row => "{row[0]} {row[6..].join(" ")}")
   expect printed.sorted() == expected.sorted()
 
-  (on_time, arrives) = day.best_from(0, 0)
-  if arrives == 0 {
+  best = day.best_from(0, day.start)
+  if best.arrives.is_zero() {
     expect output.contains("No flight can get to P3 tonight.")
   } else {
     booked = table_rows(output, "First flight", 1)[0][0]
-    expect day.best_with(day.service(booked)) == (on_time, arrives)
+    expect day.best_with(day.service(booked)) == best
     expect output.contains(
-      "Book {booked}: on time {percent(on_time)}, overnight {percent(one - arrives)}."
+      "Book {booked}: on time {percent(best.on_time)}, overnight {percent(best.overnight())}."
     )
   }
 }
@@ -162,7 +142,7 @@ fn read_card(output: Str) -> Map<(Text, Text), Text?> {
 }
 
 // One way that the whole day may go, which is settled before the passenger sets off.
-data World { cases: Map<Text, Case>, chance: Int }
+data World { cases: Map<Text, Case>, chance: Integer }
 
 fn every_world(services: [Service]) -> List<World> {
   var worlds: List<World> = [World { cases: Map(), chance: one }]
@@ -170,7 +150,7 @@ fn every_world(services: [Service]) -> List<World> {
     worlds = worlds.flat_map(world => service.cases.map(case => {
       var cases = copy world.cases
       cases[service.name] = case
-      World { cases, chance: world.chance * case.quarters / 4 }
+      World { cases, chance: share(case, world.chance) }
     }))
   }
 
@@ -179,16 +159,16 @@ fn every_world(services: [Service]) -> List<World> {
 
 // Returns when the passenger arrives, or none. They see a flight's case only by trying that flight.
 fn Day.travel(self, world: World, card: Map<(Text, Text), Text?>, first: Str) -> Int? {
-  var gate = 0, minute = 0, next: Text? = first
+  var gate = 0, minute = @start, next: Text? = first
   while next is some(name) {
     service = @service(name)
-    expect gate / 2 != destination and @can_board(gate, minute, service)
+    expect airport_of(gate) != destination and @can_board(gate, minute, service)
     case = world.cases[service.name]
     (gate, minute) = service.ending(case)
     next = card[(service.name, if case.delay is none { "cancelled" } else { clock(minute) })]
   }
 
-  if gate / 2 == destination { minute } else { none }
+  if airport_of(gate) == destination { minute } else { none }
 }
 
 // The second model makes no choices. It follows the printed card through every possible day, and
@@ -196,23 +176,16 @@ fn Day.travel(self, world: World, card: Map<(Text, Text), Text?>, first: Str) ->
 pub fn check_card(day: Day, first: Str, output: Str) {
   card = read_card(output)
   on_card = day.services.filter(service => card.any((key, _) => key.0 == service.name))
-  var by_minute = Map<Int, Int>(), on_time = 0, stranded = 0
+  var by_minute = Map<Int, Integer>(), outlook = Outlook {}
   for world in every_world(on_card) {
-    if day.travel(world, card, first) is some(minute) {
-      by_minute.get_or_insert(minute, 0) += world.chance
-      if minute <= day.deadline { on_time += world.chance }
-    } else {
-      stranded += world.chance
-    }
+    minute = day.travel(world, card, first) else continue
+    by_minute[minute] = world.chance.add(by_minute.get(minute) else zero)
+    outlook.arrives = outlook.arrives.add(world.chance)
+    if minute <= day.deadline { outlook.on_time = outlook.on_time.add(world.chance) }
   }
 
   expected = by_minute.keys().sorted().map(minute => "{clock(minute)} {percent(by_minute[minute])}")
   printed = table_rows(output, "Arrivals", 2).map(row => row[..2].join(" "))
-  expect printed == expected + ["overnight {percent(stranded)}"]
-  expect day.best_with(day.service(first)) == (on_time, one - stranded)
-}
-
-pub fn Day.arguments(self) -> Text {
-  "- --from P0/G0 --at {clock(0)} --to P3 --by {clock(@deadline)} --exact"
-    + " --last-boarding {clock(@last_boarding)}"
+  expect printed == expected + ["overnight {percent(outlook.overnight())}"]
+  expect day.best_with(day.service(first)) == outlook
 }

@@ -1,0 +1,173 @@
+// Generates small timetables and trips, for the slow models. It uses none of the program's code.
+import random { Rng }
+
+pub const max_flights = 10
+pub const million = 1_000_000
+
+// Airports are numbered 0 to 3, and the trip is from gate 0 of the first to the last.
+pub const destination = 3
+const gates_per_airport = 3
+
+// A delay of none is a cancellation.
+pub data Case { delay: Int?, millionths: Int }
+
+pub data Service {
+  name: Text,
+  from: Int,
+  to: Int,
+  closes: Int,
+  departs: Int,
+  due: Int,
+  cases: List<Case>,  // from the earliest landing to the latest, and then a cancellation
+}
+
+pub data Walk { from: Int, to: Int, minutes: Int }
+
+pub data Day {
+  services: List<Service>,
+  walks: List<Walk>,
+  airport_walks: List<Int?>,
+  start: Int,
+  deadline: Int,
+  last_boarding: Int,
+}
+
+pub fn airport_of(gate: Int) -> Int { gate / gates_per_airport }
+
+// Times are a few minutes apart, so that many connections are made or missed by a single minute.
+// Half of the days run past midnight.
+pub fn random_day(seed: u64) -> Day {
+  var rng = random.new(seed), services = List<Service>()
+  start = if rng.chance(0.5) { 10 * 60 } else { 24 * 60 - rng.below(12) }
+  var names = List.filled_by(rng.between(4, max_flights), number => "F{number + 5}")
+  rng.shuffle(edit names)
+  for name in names {
+    if rng.chance(0.2) and rng.choice(services) is some(original) {
+      services.push(random_twin(edit rng, name, original))
+    } else {
+      services.push(random_service(edit rng, name, start))
+    }
+  }
+
+  airport_walks =
+    List.filled_by(destination + 1, _ => if rng.chance(0.5) { some(rng.below(3)) } else { none })
+  Day {
+    services,
+    walks: random_walks(edit rng, airport_walks),
+    airport_walks,
+    start,
+    deadline: start + rng.between(4, 17),
+    last_boarding: start + rng.between(10, 17),
+  }
+}
+
+fn random_service(edit rng: Rng, name: Str, start: Int) -> Service {
+  from = rng.below(3)
+  to = (from + 1 + rng.below(3)) % 4
+  closes = start + 3 * from + rng.below(9)
+  departs = closes + if rng.chance(0.25) { 1 } else { 0 }
+  due = departs + rng.below(3)
+  delays: List<Int?> = if due > departs { [departs - due, 0, 1, 4, none] } else { [0, 1, 4, none] }
+  Service {
+    name,
+    from: gates_per_airport * from + rng.below(gates_per_airport),
+    to: gates_per_airport * to + rng.below(gates_per_airport),
+    closes,
+    departs,
+    due,
+    cases: random_cases(edit rng, delays),
+  }
+}
+
+// Chances come in quarters, so that odds often tie. Half the time, some millionths then move from
+// one case to another, which may be just one of them or all but one.
+fn random_cases(edit rng: Rng, delays: [Int?]) -> List<Case> {
+  var shares = List<Int>(), left = 4
+  for at in 0..delays.size {
+    quarters = if at == delays.size - 1 { left } else { rng.below(left + 1) }
+    shares.push(quarters * million / 4)
+    left -= quarters
+  }
+
+  if rng.chance(0.5) and shares.find_where(share => share > 0) is some(giver) {
+    moved = [1, shares[giver] - 1, rng.below(shares[giver])][rng.below(3)]
+    shares[giver] -= moved
+    shares[(giver + 1) % shares.size] += moved
+  }
+
+  rng.shuffle(edit shares)
+  List
+    .filled_by(delays.size, at => Case { delay: delays[at], millionths: shares[at] })
+    .filter(case => case.millionths > 0)
+}
+
+// A twin lands just when the original does, so only the last tie-breaks may tell them apart.
+fn random_twin(edit rng: Rng, name: Str, original: Service) -> Service {
+  due = original.departs + rng.below(3)
+  cases = original.cases.map(case => Case {
+    ..case,
+    delay: case.delay.map(delay => original.due + delay - due),
+  })
+
+  Service { ..original, name, closes: original.closes - rng.below(2), due, cases }
+}
+
+// Every walk is known, either from its own line or from its airport's. The first gate always has a
+// line, since a trip from a gate that nothing names is refused.
+fn random_walks(edit rng: Rng, airport_walks: [Int?]) -> List<Walk> {
+  var walks = List<Walk>()
+  for high in 0..gates_per_airport * airport_walks.size {
+    for low in gates_per_airport * airport_of(high)..=high {
+      is_needed = low != high and airport_walks[airport_of(high)] is none
+      if is_needed or (low, high) == (0, 1) or rng.chance(0.3) {
+        (from, to) = if rng.chance(0.5) { (low, high) } else { (high, low) }
+        walks.push(Walk { from, to, minutes: rng.below(3) })
+      }
+    }
+  }
+
+  walks
+}
+
+pub fn clock(minute: Int) -> Text {
+  (hour, mark) = if minute < 24 * 60 { (minute / 60, "") } else { (minute / 60 - 24, "+1") }
+  "{hour.zero_pad(2)}:{(minute % 60).zero_pad(2)}{mark}"
+}
+
+pub fn airport_name(gate: Int) -> Text { "P{airport_of(gate)}" }
+pub fn short_name(gate: Int) -> Text { "G{gate % gates_per_airport}" }
+pub fn gate_name(gate: Int) -> Text { "{airport_name(gate)}/{short_name(gate)}" }
+
+fn Service.line(self) -> Text {
+  var line = "flight {@name} {gate_name(@from)} {clock(@closes)} {clock(@departs)}"
+  line.add(" {gate_name(@to)} {clock(@due)}")
+  for case in @cases.sorted_by(case => case.millionths) {
+    fate = if case.delay is some(delay) {
+      "{if delay >= 0 { "+" } else { "" }}{delay}"
+    } else {
+      "cancelled"
+    }
+
+    line.add(" {fate}={case.millionths / 10_000}.{(case.millionths % 10_000).zero_pad(4)}%")
+  }
+
+  line
+}
+
+pub fn Day.text(self) -> Text {
+  var lines = @services.map(service => service.line())
+  for walk in @walks {
+    lines.push("walk {gate_name(walk.from)} {gate_name(walk.to)} {walk.minutes}")
+  }
+
+  for airport, walk in @airport_walks {
+    if walk is some(minutes) { lines.push("walk P{airport} {minutes}") }
+  }
+
+  lines.join("\n")
+}
+
+pub fn Day.arguments(self) -> Text {
+  "- --from {gate_name(0)} --at {clock(@start)} --to P{destination} --by {clock(@deadline)}"
+    + " --last-boarding {clock(@last_boarding)} --exact"
+}
