@@ -30,6 +30,7 @@ pub data Day {
   start: Int,
   deadline: Int,
   last_boarding: Int,
+  is_exact: Bool = true,
 }
 
 pub fn airport_of(gate: Int) -> Int { gate / gates_per_airport }
@@ -169,5 +170,5 @@ pub fn Day.text(self) -> Text {
 
 pub fn Day.arguments(self) -> Text {
   "- --from {gate_name(0)} --at {clock(@start)} --to P{destination} --by {clock(@deadline)}"
-    + " --last-boarding {clock(@last_boarding)} --exact"
+    + " --last-boarding {clock(@last_boarding)}{if @is_exact { " --exact" } else { "" }}"
 }

@@ -152,16 +152,25 @@ fn answer_for(arguments: Str, timetable_text: Str) -> Text {
   result.stdout
 }
 
-fn check_day(day: days.Day) {
+fn check_answers(day: days.Day) {
   output = answer_for(day.arguments(), day.text())
   model.check_first_flights(day, output)
+  recommended = model.recommended(day)
   for service in model.first_choices(day) {
     with_card = answer_for("{day.arguments()} --first {service.name}", day.text())
     model.check_card(day, service.name, with_card)
+    model.check_arrivals(day, service.name, with_card)
+    if service.name == recommended { expect output == with_card }
   }
+
+  expect output.contains("Fallback card") == (recommended is not none)
 
   // The order of the timetable's lines makes no difference.
   expect answer_for(day.arguments(), day.text().lines().reversed().join("\n")) == output
+}
+
+fn check_day(day: days.Day) {
+  for is_exact in [true, false] { check_answers(days.Day { ..day, is_exact }) }
 }
 
 test "the odds and the cards match the slow models" (seed: u64) with scenarios {
@@ -171,4 +180,34 @@ test "the odds and the cards match the slow models" (seed: u64) with scenarios {
 test "they match on a fixed run of days too" with scenarios {
   set_time_limit(120s)
   with_tool(() => for seed in 0..400 { check_day(days.random_day(u64(seed))) })
+}
+
+// Whatever a missing walk's length may be, an answer that's given without it has to be right.
+fn check_missing_walk(day: days.Day, walk: days.Walk) {
+  others = days.Day { ..day, walks: day.walks.filter(other => other != walk) }.text()
+  result = run_command(day.arguments(), input: others)
+  (from, to) = (days.gate_name(walk.from), days.gate_name(walk.to))
+  if result.exit_code == 0 {
+    for minutes in [0, 60] {
+      expect answer_for(day.arguments(), "{others}\nwalk {from} {to} {minutes}") == result.stdout
+    }
+  } else {
+    instead = "\"walk {days.airport_name(walk.from)} MINUTES\""
+    expect ["{from} {to}", "{to} {from}"].any(gates => {
+      result == refusal("the timetable needs a line \"walk {gates} MINUTES\" or {instead}")
+    })
+  }
+}
+
+test "a walk that's left out is asked for, or else makes no difference" with scenarios {
+  with_tool(
+    () => for seed in 0..60 {
+      day = days.random_day(u64(seed))
+
+      // The walk between gates 0 and 1 stays, since it may be all that names the starting gate.
+      for walk in day.walks.filter(walk => walk.from != walk.to and max(walk.from, walk.to) > 1) {
+        if day.airport_walks[days.airport_of(walk.from)] is none { check_missing_walk(day, walk) }
+      }
+    }
+  )
 }

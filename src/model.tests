@@ -3,7 +3,9 @@
 //
 // A chance is a whole number of `one`ths, since a journey has no more than `max_flights` flights.
 import big { Integer }
-import ./days { Case, Day, Service, airport_of, clock, destination, max_flights, million }
+import ./days {
+  Case, Day, Service, airport_name, airport_of, clock, destination, gate_name, max_flights, million,
+}
 
 const zero = Integer.from_int(0)
 const one = Integer.from_int(million).pow(max_flights)
@@ -38,45 +40,65 @@ fn Service.ending(self, case: Case) -> (Int, Int) {
   if case.delay is some(delay) { (@to, @due + delay) } else { (@from, @closes) }
 }
 
-data Outlook { on_time: Integer = zero, arrives: Integer = zero }
+// The last two are averages, of the minute of arrival and of the number of flights that are tried.
+data Outlook {
+  on_time: Integer = zero,
+  arrives: Integer = zero,
+  minutes: Integer = zero,
+  flights: Integer = zero,
+}
 
 fn Outlook.late(self) -> Integer { @arrives.sub(@on_time) }
 fn Outlook.overnight(self) -> Integer { one.sub(@arrives) }
 
-fn Outlook.is_better(self, other: Outlook) -> Bool {
-  (@on_time.compare(other.on_time), @arrives.compare(other.arrives)) > (0, 0)
+data Choice { service: Service, outlook: Outlook }
+
+fn Choice.ranks_before(self, other: Choice) -> Bool {
+  by_odds = (
+    other.outlook.on_time.compare(@outlook.on_time),
+    other.outlook.arrives.compare(@outlook.arrives),
+    @outlook.minutes.compare(other.outlook.minutes),
+    @outlook.flights.compare(other.outlook.flights),
+  )
+  if by_odds != (0, 0, 0, 0) { return by_odds < (0, 0, 0, 0) }
+  (@service.closes, @service.name) < (other.service.closes, other.service.name)
 }
 
-// The first model tries every choice at every turn. It returns the best chance of being on time,
-// and with it the best chance of arriving at all.
+// The first model tries every choice at every turn. It returns them all, with the best first.
+fn Day.choices(self, gate: Int, minute: Int) -> List<Choice> {
+  var choices = @services
+    .filter(service => airport_of(gate) != destination and @can_board(gate, minute, service))
+    .map(service => Choice { service, outlook: @best_with(service) })
+  choices.sort_with((a, b) => a.ranks_before(b))
+  choices
+}
+
+fn Day.advice(self, gate: Int, minute: Int) -> Choice? {
+  @choices(gate, minute).first_where(choice => not choice.outlook.arrives.is_zero())
+}
+
 fn Day.best_from(self, gate: Int, minute: Int) -> Outlook {
-  if airport_of(gate) == destination {
-    return Outlook { on_time: if minute <= @deadline { one } else { zero }, arrives: one }
-  }
-
-  var best = Outlook {}
-  for service in @services.filter(service => @can_board(gate, minute, service)) {
-    outlook = @best_with(service)
-    if outlook.is_better(best) { best = outlook }
-  }
-
-  best
+  if airport_of(gate) != destination { return @advice(gate, minute)?.outlook else Outlook {} }
+  on_time = if minute <= @deadline { one } else { zero }
+  Outlook { on_time, arrives: one, minutes: one.mul_int(minute) }
 }
 
 fn Day.best_with(self, service: Service) -> Outlook {
-  var outlook = Outlook {}
+  var outlook = Outlook { flights: one }
   for case in service.cases {
     (gate, minute) = service.ending(case)
     after = @best_from(gate, minute)
     outlook.on_time = outlook.on_time.add(share(case, after.on_time))
     outlook.arrives = outlook.arrives.add(share(case, after.arrives))
+    outlook.minutes = outlook.minutes.add(share(case, after.minutes))
+    outlook.flights = outlook.flights.add(share(case, after.flights))
   }
 
   outlook
 }
 
 // Writes a chance as an exact percentage, by long division.
-fn percent(chance: Integer) -> Text {
+fn exact(chance: Integer) -> Text {
   var digits = List<Text>(), left = chance.mul_int(100)
   while digits.is_empty() or not left.is_zero() {
     division = left.div_rem_floor(one) else panic("one isn't zero")
@@ -85,6 +107,18 @@ fn percent(chance: Integer) -> Text {
   }
 
   if digits.size == 1 { "{digits[0]}%" } else { "{digits[0]}.{digits[1..].join("")}%" }
+}
+
+fn rounded(chance: Integer) -> Text {
+  division = chance.mul_int(20_000).add(one).div_rem_floor(one.mul_int(2))
+  hundredths = division?.quotient.to_int() else panic("a chance is at most one")
+  if hundredths == 0 and chance != zero { return "<0.01%" }
+  if hundredths == 10_000 and chance != one { return ">99.99%" }
+  "{hundredths / 100}.{hundredths / 10 % 10}{hundredths % 10}%"
+}
+
+fn Day.percent(self, chance: Integer) -> Text {
+  if @is_exact { exact(chance) } else { rounded(chance) }
 }
 
 pub fn first_choices(day: Day) -> List<Service> {
@@ -106,26 +140,70 @@ fn table_rows(output: Str, title: Str, heading_lines: Int) -> List<List<Text>> {
   []
 }
 
+fn table_lines(output: Str, title: Str, heading_lines: Int) -> List<Text> {
+  table_rows(output, title, heading_lines).map(row => row.join(" "))
+}
+
+pub fn recommended(day: Day) -> Text? { day.advice(0, day.start)?.service.name }
+
 pub fn check_first_flights(day: Day, output: Str) {
-  expected = first_choices(day).map(service => {
-    outlook = day.best_with(service)
+  expected = day.choices(0, day.start).map(choice => {
+    Choice { service, outlook } = choice
     chances = [outlook.on_time, outlook.late(), outlook.overnight()]
-    "{service.name} {chances.map(percent).join(" ")}"
+    "{service.name} {days.short_name(service.from)} {clock(service.closes)}"
+      + " {clock(service.departs)} {airport_name(service.to)} {clock(service.due)}"
+      + " {chances.map(chance => day.percent(chance)).join(" ")}"
   })
 
-  printed = table_rows(output, "First flight", 1).map(row => "{row[0]} {row[6..].join(" ")}")
-  expect printed.sorted() == expected.sorted()
+  expect table_lines(output, "First flight", 1) == expected
+  expect output.lines().has(day.recommendation())
+}
 
-  best = day.best_from(0, day.start)
-  if best.arrives.is_zero() {
-    expect output.contains("No flight can get to P3 tonight.")
-  } else {
-    booked = table_rows(output, "First flight", 1)[0][0]
-    expect day.best_with(day.service(booked)) == best
-    expect output.contains(
-      "Book {booked}: on time {percent(best.on_time)}, overnight {percent(best.overnight())}."
-    )
+fn Day.recommendation(self) -> Text {
+  Choice { service, outlook } =
+    @advice(0, @start) else return "No flight can get to P3 tonight. Stay overnight."
+  warning = if outlook.on_time == zero { "No flight can meet the deadline. " } else { "" }
+  "{warning}Book {service.name}: on time {@percent(outlook.on_time)},"
+    + " overnight {@percent(outlook.overnight())}."
+}
+
+// Returns the rows of each flight that the advice may lead to, in the order that they close.
+fn Day.card_lines(self, first: Str) -> List<Text> {
+  var lines = List<Text>(), needed: List<Text> = [first]
+  for service in @services.sorted_by(service => (service.closes, service.name[..])) {
+    if not needed.has(service.name) { continue }
+    for at, case in service.cases {
+      (gate, minute) = service.ending(case)
+      advice = @advice(gate, minute)
+      if advice is some(next) { needed.push(next.service.name) }
+
+      name = if at == 0 { "{service.name} " } else { "" }
+      event = if case.delay is none {
+        "is cancelled"
+      } else {
+        "lands {airport_name(gate)} {clock(minute)}"
+      }
+
+      lines.push("{name}{event} {exact(share(case, one))} {@advice_text(gate, minute, advice)}")
+    }
   }
+
+  lines
+}
+
+fn Day.advice_text(self, gate: Int, minute: Int, advice: Choice?) -> Text {
+  if airport_of(gate) == destination { return "arrive {@punctuality(minute)}" }
+  Choice { service, outlook } = advice else return "stay overnight"
+  "take {service.name} {gate_name(service.from)} {clock(service.closes)}"
+    + " {@walk(gate, service.from)} min {@percent(outlook.on_time)} {@percent(outlook.overnight())}"
+}
+
+fn Day.punctuality(self, minute: Int) -> Str {
+  if minute <= @deadline { "on time" } else { "late" }
+}
+
+pub fn check_card(day: Day, first: Str, output: Str) {
+  expect table_lines(output, "Fallback card for {first}\n", 2) == day.card_lines(first)
 }
 
 // Reads the printed card. It maps a flight and its landing time, or "cancelled", to the flight to
@@ -173,7 +251,7 @@ fn Day.travel(self, world: World, card: Map<(Text, Text), Text?>, first: Str) ->
 
 // The second model makes no choices. It follows the printed card through every possible day, and
 // has to meet no closed gate, and end up with the printed arrivals and the best possible odds.
-pub fn check_card(day: Day, first: Str, output: Str) {
+pub fn check_arrivals(day: Day, first: Str, output: Str) {
   card = read_card(output)
   on_card = day.services.filter(service => card.any((key, _) => key.0 == service.name))
   var by_minute = Map<Int, Integer>(), outlook = Outlook {}
@@ -184,8 +262,16 @@ pub fn check_card(day: Day, first: Str, output: Str) {
     if minute <= day.deadline { outlook.on_time = outlook.on_time.add(world.chance) }
   }
 
-  expected = by_minute.keys().sorted().map(minute => "{clock(minute)} {percent(by_minute[minute])}")
-  printed = table_rows(output, "Arrivals", 2).map(row => row[..2].join(" "))
-  expect printed == expected + ["overnight {percent(outlook.overnight())}"]
-  expect day.best_with(day.service(first)) == outlook
+  var expected = List<Text>(), by_then = zero
+  for minute in by_minute.keys().sorted() {
+    by_then = by_then.add(by_minute[minute])
+    chances = "{day.percent(by_minute[minute])} {day.percent(by_then)}"
+    expected.push("{clock(minute)} {chances} {day.punctuality(minute)}")
+  }
+
+  expected.push("overnight {day.percent(outlook.overnight())}")
+  expect table_lines(output, "Arrivals with {first}\n", 2) == expected
+
+  best = day.best_with(day.service(first))
+  expect (outlook.on_time, outlook.arrives) == (best.on_time, best.arrives)
 }
