@@ -1,7 +1,7 @@
 // The fallback card: what to do after each outcome of each flight that the passenger may need.
 import ./chance { certain }
 import ./plan { Advice, Plan }
-import ./timetable { Flight, Outcome, Walks }
+import ./timetable { Flight, Outcome, Walks, stated_walk }
 
 pub data Row { outcome: Outcome, advice: Advice }
 
@@ -24,7 +24,7 @@ pub spec fn is_safe(walks: Walks, flight: Flight, row: Row) -> Bool {
   }
 
   gate.airport == next.flight.from.airport
-    and walks.minutes(gate, next.flight.from) is some(walk)
+    and stated_walk(walks, gate, next.flight.from) is some(walk)
     and free_at.minutes + walk < next.flight.closes.minutes
 }
 

@@ -58,14 +58,27 @@ pub Gate is FromText {
 
 // Returns where this fate leaves a passenger, and when they find out.
 pub fn Flight.leaves(self, fate: Fate) -> Whereabouts {
+  // Nobody hears of a cancellation before the gate closes, or of a delay before they've landed.
+  claim if fate is :cancelled { result.gate == @from and result.time == @closes }
+  claim if fate is :lands(landing) { result.gate == @to and result.time == landing }
+
   match fate {
     :cancelled => Whereabouts { gate: @from, time: @closes }
     :lands(time) => Whereabouts { gate: @to, time }
   }
 }
 
+// How long the timetable says that a walk takes. A line for the two gates comes first, whichever
+// way round it's written, and even if they're the same gate.
+pub spec fn stated_walk(walks: Walks, from: Gate, to: Gate) -> Minutes? {
+  unlisted: Minutes? = if from == to { 0 } else { walks.by_airport.get(from.airport) }
+  walks.between.get((from, to)) else walks.between.get((to, from)) else unlisted
+}
+
 // Returns none if the timetable doesn't say. A walk is never guessed.
 pub fn Walks.minutes(self, from: Gate, to: Gate) -> Minutes? {
+  claim result == stated_walk(self, from, to)
+
   if @between.get((from, to)) is some(minutes) { return minutes }
   if @between.get((to, from)) is some(minutes) { return minutes }
   if from == to { 0 } else { @by_airport.get(from.airport) }
@@ -74,14 +87,14 @@ pub fn Walks.minutes(self, from: Gate, to: Gate) -> Minutes? {
 // Whether a passenger is at the flight's airport, and would reach its gate before that closes.
 pub spec fn has_time(walks: Walks, here: Whereabouts, flight: Flight) -> Bool {
   here.gate.airport == flight.from.airport
-    and walks.minutes(here.gate, flight.from) is some(walk)
+    and stated_walk(walks, here.gate, flight.from) is some(walk)
     and here.time.minutes + walk < flight.closes.minutes
 }
 
 // Fails if the answer hangs on a walk that the timetable doesn't give.
 pub fn Walks.can_catch(self, here: Whereabouts, flight: Flight) -> Bool {
   claim if succeeds { result == has_time(self, here, flight) }
-  claim if fails { @minutes(here.gate, flight.from) is none }
+  claim if fails { stated_walk(self, here.gate, flight.from) is none }
 
   if here.time.minutes >= flight.closes.minutes { return false }
   if here.gate.airport != flight.from.airport { return false }
