@@ -21,10 +21,29 @@ pub fn Board.new() -> Board {
   Board { offers: [] }
 }
 
+// The highest ranked flight that can be caught from here, and has a chance of arriving.
+pub spec fn first_usable(
+  offers: [Frozen<Offer>],
+  walks: Walks,
+  here: Whereabouts,
+) -> Frozen<Offer>? {
+  offers.first_where(offer => has_time(walks, here, offer.flight) and can_arrive(offer.odds))
+}
+
 // The new offer goes ahead of any that it ties with.
 pub fn Board.add(edit self, take offer: Frozen<Offer>) {
   claim @offers.has(old offer)
   claim every kept in old @offers { @offers.has(kept) }
+  claim every listed in @offers { listed == old offer or (old @offers).has(listed) }
+
+  // It makes no difference to a passenger who can't catch it.
+  claim every walks: Walks {
+    every here: Whereabouts {
+      if not has_time(walks, here, (old offer).flight) {
+        first_usable(@offers, walks, here) == first_usable(old @offers, walks, here)
+      }
+    }
+  }
 
   var low = 0, high = @offers.size
   while low < high {
@@ -48,6 +67,7 @@ pub fn Board.add(edit self, take offer: Frozen<Offer>) {
 // Returns the best flight that can be caught from here, or none if none of them could get the
 // passenger there.
 pub fn Board.best(self, walks: Walks, here: Whereabouts) -> Frozen<Offer>? {
+  claim if succeeds { result == first_usable(@offers, walks, here) }
   claim if succeeds and result is some(chosen) {
     @offers.has(chosen) and has_time(walks, here, chosen.flight) and can_arrive(chosen.odds)
   }

@@ -16,6 +16,21 @@ pub type Odds {
   // **Nothing is left out.** The chances of being on time, late and stranded total exactly one.
   claim @on_time.value() + @late.value() + @stranded.value() == power(certain, @depth)
 
+pub type Ending = on_time | late | stranded
+
+pub spec fn Odds.count(self, ending: Ending) -> Int {
+  match ending {
+    :on_time => @on_time.value()
+    :late => @late.value()
+    :stranded => @stranded.value()
+  }
+}
+
+// The same chance as a count out of `whole(depth)`, for any depth from its own upward.
+pub spec fn Odds.scaled(self, ending: Ending, depth: Int) -> Int {
+  @count(ending) * power(certain, depth - @depth)
+}
+
 // One outcome of a flight, and the odds from there on.
 pub data Branch { weight: Weight, odds: Odds }
 
@@ -45,19 +60,18 @@ pub fn Odds.of_arrival(arrival: Time, deadline: Time) -> Odds {
   Odds { depth: 0, on_time, late, stranded: zero, arrival_minutes, flights_tried: zero }
 }
 
-// What one of a branch's counts adds to an average, in counts out of `whole(depth + 1)`.
-pub spec fn share(branch: Branch, count: Nat, depth: Int) -> Int {
-  count.value() * (power(certain, depth - branch.odds.depth) * branch.weight)
+// The branches' average chance of an ending, as a count out of `whole(depth + 1)`.
+pub spec fn average(branches: [Branch], ending: Ending, depth: Int) -> Int {
+  branches.sum(branch => branch.weight * branch.odds.scaled(ending, depth))
 }
 
 // Returns the odds of trying a flight: the average of its branches, each by its weight.
 pub fn Odds.of_flight(branches: [Branch]) -> Odds {
   proved require branches.sum(branch => branch.weight) == certain
   claim every branch in branches { branch.odds.depth < result.depth }
-  claim result.on_time.value()
-    == branches.sum(branch => share(branch, branch.odds.on_time, result.depth - 1))
-  claim result.stranded.value()
-    == branches.sum(branch => share(branch, branch.odds.stranded, result.depth - 1))
+  claim every ending: Ending {
+    result.count(ending) == average(branches, ending, result.depth - 1)
+  }
 
   var depth: Size = 0
   for branch in branches { depth = max(depth, branch.odds.depth) }
@@ -67,8 +81,9 @@ pub fn Odds.of_flight(branches: [Branch]) -> Odds {
   for at, branch in branches {
     invariant on_time.value() + late.value() + stranded.value()
       == branches[..at].sum(done => done.weight) * power(certain, depth)
-    invariant on_time.value() == branches[..at].sum(done => share(done, done.odds.on_time, depth))
-    invariant stranded.value() == branches[..at].sum(done => share(done, done.odds.stranded, depth))
+    invariant on_time.value() == average(branches[..at], :on_time, depth)
+    invariant late.value() == average(branches[..at], :late, depth)
+    invariant stranded.value() == average(branches[..at], :stranded, depth)
 
     odds = branch.odds
     factor = whole(depth - odds.depth).mul(Nat.from_u64(u64(branch.weight)))

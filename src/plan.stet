@@ -1,8 +1,12 @@
 // Works backward through the timetable, to find the best flight from any gate at any time.
-import ./board { Board, Offer }
+import big { power }
+import ./board { Board, Offer, first_usable }
+import ./chance { certain }
 import ./clock { Time }
-import ./odds { Branch, Odds, can_arrive, is_no_worse }
-import ./timetable { Flight, Timetable, Walks, Whereabouts, has_time }
+import ./odds { Branch, Ending, Odds, average, can_arrive, is_no_worse }
+import ./timetable { Flight, Outcome, Timetable, Walks, Whereabouts, has_time }
+
+part proofs/plan
 
 pub data Trip {
   start: Whereabouts,
@@ -16,12 +20,69 @@ pub type Plan {
   pub readonly walks: Walks,
   pub readonly boards: Map<Text, Board>,  // by airport
 }
+  // **The odds are earned.** Each flight's odds are the average, over its own outcomes, of the odds
+  // of the advice that this plan gives after each.
+  claim every airport: Text {
+    every offer in @offers_at(airport) {
+      offer.flight.from.airport == airport and @is_average(offer.flight, offer.odds)
+    }
+  }
 
 pub type Advice = arrived(Time) | go_to(Frozen<Offer>) | stay_overnight
 
 // Returns every flight that the plan weighs for a passenger at this airport.
 pub spec fn Plan.offers_at(self, airport: Text) -> [Frozen<Offer>] {
   if @boards.get(airport) is some(found) { found.offers } else { [] }
+}
+
+// The advice for a passenger, which is worked out from their gate and the time alone.
+pub spec fn Plan.advice_for(self, here: Whereabouts) -> Advice {
+  if here.gate.airport == @trip.destination { return :arrived(here.time) }
+  offer = first_usable(@offers_at(here.gate.airport), @walks, here) else return :stay_overnight
+  :go_to(offer)
+}
+
+pub spec fn Plan.advice_after(self, flight: Flight, outcome: Outcome) -> Advice {
+  @advice_for(flight.leaves(outcome.fate))
+}
+
+// How a journey ends that arrives at this time, or never does.
+pub spec fn Trip.ending(self, arrival: Time?) -> Ending {
+  time = arrival else return :stranded
+  if time.minutes <= @deadline.minutes { :on_time } else { :late }
+}
+
+pub spec fn Advice.depth(self) -> Int {
+  if self is :go_to(offer) { offer.odds.depth } else { 0 }
+}
+
+// The chance of an ending that's quoted with this advice, as a count out of `whole(depth)`.
+pub spec fn Advice.quoted(self, trip: Trip, ending: Ending, depth: Int) -> Int {
+  match self {
+    :go_to(offer) => offer.odds.scaled(ending, depth)
+    :arrived(time) => if ending == trip.ending(time) { power(certain, depth) } else { 0 }
+    :stay_overnight => if ending == :stranded { power(certain, depth) } else { 0 }
+  }
+}
+
+spec fn Advice.has_odds(self, trip: Trip, odds: Odds) -> Bool {
+  odds.depth == @depth()
+    and every ending: Ending { odds.count(ending) == @quoted(trip, ending, odds.depth) }
+}
+
+// The average of what's quoted after each outcome, as a count out of `whole(depth + 1)`.
+pub spec fn Plan.quoted_after(self, flight: Flight, ending: Ending, depth: Int) -> Int {
+  flight.outcomes.sum(outcome => {
+    outcome.weight * @advice_after(flight, outcome).quoted(@trip, ending, depth)
+  })
+}
+
+pub spec fn Plan.is_average(self, flight: Flight, odds: Odds) -> Bool {
+  odds.depth > 0
+    and every outcome in flight.outcomes { @advice_after(flight, outcome).depth() < odds.depth }
+    and every ending: Ending {
+      odds.count(ending) == @quoted_after(flight, ending, odds.depth - 1)
+    }
 }
 
 pub fn Trip.is_tomorrow(self, flight: Flight) -> Bool {
@@ -63,21 +124,82 @@ pub fn Plan.new(schedule: Timetable, trip: Trip) -> Plan {
       any offer in plan.offers_at(done.from.airport) { offer.flight == done }
     }
 
-    offer = Frozen.of(Offer { flight, odds: plan.odds_of(flight) })
-    plan.boards.get_or_insert(flight.from.airport, Board.new()).add(offer)
+    invariant every airport: Text {
+      every offer in plan.offers_at(airport) { flights[at..].has(offer.flight) }
+    }
+
+    plan.add(flight)
   }
 
   plan
 }
 
-fn Plan.odds_of(self, flight: Flight) -> Odds {
-  Odds.of_flight(flight.outcomes.map(outcome => Branch {
-    weight: outcome.weight,
-    odds: @odds_after(@advise(flight.leaves(outcome.fate))),
-  }))
+fn Plan.add(edit self, flight: Flight) {
+  proved require every airport: Text {
+    every offer in @offers_at(airport) { flight.closes.minutes <= offer.flight.closes.minutes }
+  }
+
+  claim identical(@walks, old @walks) and @trip == old @trip
+  claim if succeeds {
+    any offer in @offers_at(flight.from.airport) { offer.flight == flight }
+  }
+
+  claim every airport: Text {
+    every offer in (old self).offers_at(airport) { @offers_at(airport).has(offer) }
+  }
+
+  claim every airport: Text {
+    every offer in @offers_at(airport) {
+      offer.flight == flight or (old self).offers_at(airport).has(offer)
+    }
+  }
+
+  spec before = self
+  added = Frozen.of(Offer { flight, odds: @odds_of(flight) })
+  @boards.get_or_insert(flight.from.airport, Board.new()).add(added)
+
+  // The new flight has closed before any outcome of the others is known, so their odds stand.
+  prove every here: Whereabouts {
+    if here.time.minutes >= flight.closes.minutes { @advice_for(here) == before.advice_for(here) }
+  }
+
+  prove every offer: Frozen<Offer> {
+    if offer.flight.closes.minutes >= flight.closes.minutes
+        and before.is_average(offer.flight, offer.odds) {
+      @is_average(offer.flight, offer.odds)
+    }
+  } by {
+    prove every outcome in offer.flight.outcomes {
+      @advice_after(offer.flight, outcome) == before.advice_after(offer.flight, outcome)
+    }
+
+    prove every ending: Ending {
+      @quoted_after(offer.flight, ending, offer.odds.depth - 1)
+        == before.quoted_after(offer.flight, ending, offer.odds.depth - 1)
+    }
+  }
 }
 
-pub fn Plan.odds_after(self, advice: Advice) -> Odds {
+fn Plan.odds_of(self, flight: Flight) -> Odds {
+  claim if succeeds { @is_average(flight, result) }
+
+  branches = flight.outcomes.map(outcome => @branch_for(flight, outcome))
+  odds = Odds.of_flight(branches)
+  proof branches_match_outcomes(self, flight, branches, odds)
+  odds
+}
+
+fn Plan.branch_for(self, flight: Flight, outcome: Outcome) -> Branch {
+  claim if succeeds {
+    result.weight == outcome.weight and @advice_after(flight, outcome).has_odds(@trip, result.odds)
+  }
+
+  Branch { weight: outcome.weight, odds: @odds_after(@advise(flight.leaves(outcome.fate))) }
+}
+
+fn Plan.odds_after(self, advice: Advice) -> Odds {
+  claim advice.has_odds(@trip, result)
+
   match advice {
     :arrived(time) => Odds.of_arrival(time, @trip.deadline)
     :go_to(offer) => offer.odds
@@ -88,6 +210,7 @@ pub fn Plan.odds_after(self, advice: Advice) -> Odds {
 // Every choice of a flight is made here. It's told only where the passenger is and when, so it
 // can't depend on how any flight turns out later.
 pub fn Plan.advise(self, here: Whereabouts) -> Advice {
+  claim if succeeds { result == @advice_for(here) }
   claim if succeeds {
     (result == :arrived(here.time)) == (here.gate.airport == @trip.destination)
   }
