@@ -6,7 +6,7 @@ import ./clock { Time }
 import ./odds { Branch, Ending, Odds, average, can_arrive, is_no_worse }
 import ./timetable { Flight, Outcome, Timetable, Walks, Whereabouts, has_time }
 
-part proofs/plan
+part strategy, proofs/plan, proofs/strategy
 
 pub data Trip {
   start: Whereabouts,
@@ -85,6 +85,16 @@ pub spec fn Plan.is_average(self, flight: Flight, odds: Odds) -> Bool {
     }
 }
 
+// Each of tonight's flights that's still open is weighed, unless it leaves from the destination.
+pub spec fn Plan.weighs_all(self, flights: [Flight]) -> Bool {
+  every flight in flights {
+    if @trip.start.time.minutes < flight.closes.minutes <= @trip.last_boarding.minutes
+        and flight.from.airport != @trip.destination {
+      any offer in @offers_at(flight.from.airport) { offer.flight == flight }
+    }
+  }
+}
+
 pub fn Trip.is_tomorrow(self, flight: Flight) -> Bool {
   flight.closes.minutes > @last_boarding.minutes
 }
@@ -101,16 +111,8 @@ pub fn Plan.new(schedule: Timetable, trip: Trip) -> Plan {
     identical(result.walks, schedule.walks) and result.trip == trip
   }
 
-  // **No flight is overlooked.** Each of tonight's flights that's still open is weighed, unless it
-  // leaves from the destination.
-  claim if succeeds {
-    every flight in schedule.flights {
-      if trip.start.time.minutes < flight.closes.minutes <= trip.last_boarding.minutes
-          and flight.from.airport != trip.destination {
-        any offer in result.offers_at(flight.from.airport) { offer.flight == flight }
-      }
-    }
-  }
+  // **No flight is overlooked.**
+  claim if succeeds { result.weighs_all(schedule.flights) }
 
   // Whatever becomes of a flight, the next one has to close later. So by the time that we reach it,
   // all that could follow it have their odds. The name settles ties, whatever the file's order.

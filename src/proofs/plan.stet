@@ -25,3 +25,34 @@ proof fn branches_match_outcomes(plan: Plan, flight: Flight, branches: [Branch],
     }
   }
 }
+
+pub proof fn average_at_any_depth(plan: Plan, offer: Frozen<Offer>, ending: Ending, depth: Int) {
+  require plan.is_average(offer.flight, offer.odds), offer.odds.depth <= depth
+  claim offer.odds.scaled(ending, depth) == plan.quoted_after(offer.flight, ending, depth - 1)
+
+  (flight, own_depth) = (offer.flight, offer.odds.depth)
+  factor = power(certain, depth - own_depth)
+  prove every outcome in flight.outcomes {
+    plan.advice_after(flight, outcome).quoted(plan.trip, ending, depth - 1)
+      == factor * plan.advice_after(flight, outcome).quoted(plan.trip, ending, own_depth - 1)
+  } by {
+    quotes_scale(plan.advice_after(flight, outcome), plan.trip, ending, own_depth - 1, depth - 1)
+  }
+
+  sum_scaled(
+    flight.outcomes,
+    factor,
+    outcome => outcome.weight
+      * plan.advice_after(flight, outcome).quoted(plan.trip, ending, own_depth - 1),
+    outcome => outcome.weight
+      * plan.advice_after(flight, outcome).quoted(plan.trip, ending, depth - 1),
+  )
+}
+
+proof fn quotes_scale(advice: Advice, trip: Trip, ending: Ending, depth: Int, deeper: Int) {
+  require advice.depth() <= depth <= deeper
+  claim advice.quoted(trip, ending, deeper)
+    == power(certain, deeper - depth) * advice.quoted(trip, ending, depth)
+
+  big.exponents_add(certain, depth - advice.depth(), deeper - depth)
+}
