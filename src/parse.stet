@@ -13,8 +13,12 @@ const flight_form = "flight NAME AIRPORT/GATE CLOSES DEPARTS AIRPORT/GATE DUE OU
 const walk_forms = "walk AIRPORT/GATE AIRPORT/GATE MINUTES, or walk AIRPORT MINUTES"
 
 pub fn parse_timetable(text: Str) -> Timetable {
+  claim if succeeds { timetable.has_unique_names(result.flights) }
+
   var flights = Map<Text, Flight>(), walks = Walks {}
   for index, line in text.lines() {
+    invariant is_by_name(flights)
+
     words = line.cut('#').0.words().list()
     add_line(words, edit flights, edit walks) catch mistake {
       fail BadLine { line_number: index + 1, message: mistake.message }
@@ -24,7 +28,13 @@ pub fn parse_timetable(text: Str) -> Timetable {
   Timetable { flights: flights.values(), walks }
 }
 
+spec fn is_by_name(flights: Map<Text, Flight>) -> Bool {
+  every name, flight in flights { flight.name == name }
+}
+
 fn add_line(words: [Str], edit flights: Map<Text, Flight>, edit walks: Walks) {
+  claim if is_by_name(old flights) { is_by_name(flights) }
+
   match words {
     [] => {}
     ["flight", ..] => {

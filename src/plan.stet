@@ -4,7 +4,7 @@ import ./board { Board, Offer, first_usable }
 import ./chance { certain }
 import ./clock { Time }
 import ./odds { Branch, Ending, Odds, average, can_arrive, is_no_worse }
-import ./timetable { Flight, Outcome, Timetable, Walks, Whereabouts, has_time }
+import ./timetable { Flight, Outcome, Timetable, Walks, Whereabouts, has_time, has_unique_names }
 
 part strategy, proofs/plan, proofs/strategy
 
@@ -27,12 +27,22 @@ pub type Plan {
       offer.flight.from.airport == airport and @is_average(offer.flight, offer.odds)
     }
   }
+  // A card knows a flight by its name.
+  claim every one: Flight {
+    every other: Flight {
+      if @weighs(one) and @weighs(other) and one.name == other.name { one == other }
+    }
+  }
 
 pub type Advice = arrived(Time) | go_to(Frozen<Offer>) | stay_overnight
 
 // Returns every flight that the plan weighs for a passenger at this airport.
 pub spec fn Plan.offers_at(self, airport: Text) -> [Frozen<Offer>] {
   if @boards.get(airport) is some(found) { found.offers } else { [] }
+}
+
+pub spec fn Plan.weighs(self, flight: Flight) -> Bool {
+  any offer in @offers_at(flight.from.airport) { offer.flight == flight }
 }
 
 // The advice for a passenger, which is worked out from their gate and the time alone.
@@ -90,7 +100,7 @@ pub spec fn Plan.weighs_all(self, flights: [Flight]) -> Bool {
   every flight in flights {
     if @trip.start.time.minutes < flight.closes.minutes <= @trip.last_boarding.minutes
         and flight.from.airport != @trip.destination {
-      any offer in @offers_at(flight.from.airport) { offer.flight == flight }
+      @weighs(flight)
     }
   }
 }
@@ -107,12 +117,22 @@ fn Trip.could_use(self, flight: Flight) -> Bool {
 
 // Fails if it needs a walk that the timetable doesn't give.
 pub fn Plan.new(schedule: Timetable, trip: Trip) -> Plan {
+  proved require has_unique_names(schedule.flights)
   claim if succeeds {
     identical(result.walks, schedule.walks) and result.trip == trip
   }
 
   // **No flight is overlooked.**
   claim if succeeds { result.weighs_all(schedule.flights) }
+
+  // **No flight is made up.** Each one that's weighed is in the timetable, and is one of tonight's.
+  claim if succeeds {
+    every flight: Flight {
+      if result.weighs(flight) {
+        schedule.flights.has(flight) and flight.closes.minutes <= trip.last_boarding.minutes
+      }
+    }
+  }
 
   // Whatever becomes of a flight, the next one has to close later. So by the time that we reach it,
   // all that could follow it have their odds. The name settles ties, whatever the file's order.
@@ -122,13 +142,7 @@ pub fn Plan.new(schedule: Timetable, trip: Trip) -> Plan {
   var plan = Plan { trip, walks: schedule.walks, boards: Map() }
   for at, flight in reverse flights {
     invariant identical(plan.walks, schedule.walks) and plan.trip == trip
-    invariant every done in flights[at..] {
-      any offer in plan.offers_at(done.from.airport) { offer.flight == done }
-    }
-
-    invariant every airport: Text {
-      every offer in plan.offers_at(airport) { flights[at..].has(offer.flight) }
-    }
+    invariant every other: Flight { plan.weighs(other) == flights[at..].has(other) }
 
     plan.add(flight)
   }
@@ -137,22 +151,17 @@ pub fn Plan.new(schedule: Timetable, trip: Trip) -> Plan {
 }
 
 fn Plan.add(edit self, flight: Flight) {
-  proved require every airport: Text {
-    every offer in @offers_at(airport) { flight.closes.minutes <= offer.flight.closes.minutes }
+  proved require every other: Flight {
+    if @weighs(other) {
+      flight.closes.minutes <= other.closes.minutes
+        and (other.name != flight.name or other == flight)
+    }
   }
 
   claim identical(@walks, old @walks) and @trip == old @trip
   claim if succeeds {
-    any offer in @offers_at(flight.from.airport) { offer.flight == flight }
-  }
-
-  claim every airport: Text {
-    every offer in (old self).offers_at(airport) { @offers_at(airport).has(offer) }
-  }
-
-  claim every airport: Text {
-    every offer in @offers_at(airport) {
-      offer.flight == flight or (old self).offers_at(airport).has(offer)
+    every other: Flight {
+      @weighs(other) == (other == flight or (old self).weighs(other))
     }
   }
 

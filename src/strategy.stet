@@ -68,7 +68,7 @@ pub proof fn no_strategy_does_better(
   tries: Size,
   depth: Size,
 ) {
-  require here.time.minutes >= trip.start.time.minutes
+  require has_unique_names(schedule.flights), here.time.minutes >= trip.start.time.minutes
 
   spec journey = Journey { schedule, trip, past: [], here, tries }
   spec on_time = journey.chance(strategy, :on_time, depth)

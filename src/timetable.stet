@@ -31,6 +31,12 @@ pub data Walks {
 
 pub data Timetable { flights: List<Flight> = [], walks: Walks = Walks {} }
 
+pub spec fn has_unique_names(flights: [Flight]) -> Bool {
+  every one in flights {
+    every other in flights { one.name != other.name or one == other }
+  }
+}
+
 pub data MissingWalk { from: Gate, to: Gate }
 
 // Reads the name of an airport, a gate or a flight. Its case is ignored, or "ord" would quietly be
