@@ -3,6 +3,8 @@ import ./chance { certain }
 import ./plan { Advice, Plan }
 import ./timetable { Flight, Outcome, Walks, stated_walk }
 
+part proofs/card
+
 pub data Row { outcome: Outcome, advice: Advice }
 
 pub type Leg { pub readonly flight: Flight, pub readonly rows: List<Row> }
@@ -13,6 +15,27 @@ pub type Leg { pub readonly flight: Flight, pub readonly rows: List<Row> }
 // The first leg is the booked flight, and the rest are in the order that their gates close.
 pub type Card { pub readonly legs: List<Leg> }
   claim @legs.size > 0
+  claim @legs.all_distinct(leg => leg.flight.name)
+  // **The card never runs out.** It has a leg for each flight that it advises.
+  claim is_complete(@legs)
+
+pub spec fn is_complete(legs: [Leg]) -> Bool {
+  every leg in legs {
+    every row in leg.rows {
+      row.advice is not :go_to(next) or any onward in legs { onward.flight == next.flight }
+    }
+  }
+}
+
+// Each row has the plan's advice for the gate and the time that it leaves the passenger at, and so
+// depends on nothing else that happens.
+pub spec fn Card.follows(self, plan: Plan) -> Bool {
+  every leg in @legs { plan.weighs(leg.flight) and leg.follows(plan) }
+}
+
+pub spec fn Leg.follows(self, plan: Plan) -> Bool {
+  every row in @rows { row.advice == plan.advice_after(@flight, row.outcome) }
+}
 
 // What would hurt is finding the gate shut. This says that a row never leads to that, in terms of
 // the two flights alone.
@@ -31,13 +54,7 @@ pub spec fn is_safe(walks: Walks, flight: Flight, row: Row) -> Bool {
 // Every leg of every card is made here.
 fn Leg.new(plan: Plan, flight: Flight) -> Leg {
   claim if succeeds { result.flight == flight }
-
-  // **No second sight.** A row has the plan's advice for the gate and the time that it leaves the
-  // passenger at, and so depends on nothing else that happens.
-  claim if succeeds {
-    every row in result.rows { row.advice == plan.advise(flight.leaves(row.outcome.fate)) }
-  }
-
+  claim if succeeds { result.follows(plan) }
   claim if succeeds {
     every row in result.rows { is_safe(plan.walks, flight, row) }
   }
@@ -51,6 +68,14 @@ fn Leg.new(plan: Plan, flight: Flight) -> Leg {
 }
 
 pub fn Card.new(plan: Plan, first: Flight) -> Card {
+  proved require plan.weighs(first)
+
+  // **The card starts with the booked flight.**
+  claim if succeeds { result.legs[0].flight == first }
+
+  // **No second sight.**
+  claim if succeeds { result.follows(plan) }
+
   // **Every connection on the card can be made.**
   claim if succeeds {
     every leg in result.legs {
@@ -60,8 +85,17 @@ pub fn Card.new(plan: Plan, first: Flight) -> Card {
 
   var legs = List<Leg>(), waiting: List<Flight> = [first], seen = Set<Text>()
   while waiting.pop() is some(flight) {
+    spec found = legs.map(leg => leg.flight) + waiting
+
+    invariant every leg in legs { leg.follows(plan) and leads_only_to(leg.rows, seen) }
+    invariant is_tracked(plan, first, found, seen)
+
     leg = Leg.new(plan, flight)
-    for row in leg.rows {
+    for at, row in leg.rows {
+      invariant every done in legs { leads_only_to(done.rows, seen) }
+      invariant leads_only_to(leg.rows[..at], seen)
+      invariant is_tracked(plan, first, legs.map(done => done.flight) + [flight] + waiting, seen)
+
       if row.advice is :go_to(next) and not seen.has(next.flight.name) {
         seen.add(next.flight.name)
         waiting.push(next.flight)
@@ -72,7 +106,10 @@ pub fn Card.new(plan: Plan, first: Flight) -> Card {
   }
 
   // Each fallback closes later than the flight that leads to it, so `first` stays in front.
-  Card { legs: legs.sorted_by(leg => (leg.flight.closes.minutes, leg.flight.name[..])) }
+  spec unsorted = legs
+  in_order = legs.sorted_by(leg => (leg.flight.closes.minutes, leg.flight.name[..]))
+  proof all_are_found(plan, first, unsorted, seen, in_order)
+  Card { legs: in_order }
 }
 
 pub fn Card.first(self) -> read Flight { @legs[0].flight }

@@ -66,6 +66,19 @@ fn before_start(option: Str) -> BadTrip {
 
 // Returns the flight that the card starts with, or none if there's nothing to book.
 fn booked_flight(plan: Plan, wanted: Text?) -> Flight? {
+  claim if succeeds and result is some(first) {
+    plan.weighs(first) and timetable.has_time(plan.walks, plan.trip.start, first)
+  }
+
+  // Unless another is asked for, it's the advised one.
+  claim if succeeds and wanted is none {
+    if plan.advice_for(plan.trip.start) is :go_to(best) {
+      result == best.flight
+    } else {
+      result is none
+    }
+  }
+
   if wanted is some(name) {
     offers = plan.first_flights()
     named = offers.first_where(offer => offer.flight.name == name.upper_ascii())
