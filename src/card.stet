@@ -1,6 +1,10 @@
 // The fallback card: what to do after each outcome of each flight that the passenger may need.
+import big { power }
+import ./board { Offer }
 import ./chance { certain }
-import ./plan { Advice, Plan }
+import ./clock { Time }
+import ./odds { Ending }
+import ./plan { Advice, Plan, Trip, average_at_any_depth }
 import ./timetable { Flight, Outcome, Walks, stated_walk }
 
 part proofs/card
@@ -113,3 +117,60 @@ pub fn Card.new(plan: Plan, first: Flight) -> Card {
 }
 
 pub fn Card.first(self) -> read Flight { @legs[0].flight }
+
+// Something that a passenger may want to know the chance of.
+pub spec type Event = arrives_at(Time) | ends(Trip, Ending)
+
+// Whether it happens on a journey that arrives at this time, or never does.
+pub spec fn Event.happens(self, arrival: Time?) -> Bool {
+  match self {
+    :arrives_at(time) => arrival == time
+    :ends(trip, ending) => trip.ending(arrival) == ending
+  }
+}
+
+// The chance of an event within `depth` flights, for a passenger who tries the named one and then
+// does as the card says. It's a count out of `whole(depth)`, and uses none of the quoted odds.
+pub spec fn Card.chance(self, name: Text, event: Event, depth: Int) -> Int {
+  decreases depth
+
+  if depth <= 0 { return 0 }
+  leg = @legs.first_where(listed => listed.flight.name == name) else return 0
+  leg.rows.sum(
+    row => row.outcome.weight * match row.advice {
+      :go_to(next) => @chance(next.flight.name, event, depth - 1)
+      :arrived(time) => if event.happens(time) { power(certain, depth - 1) } else { 0 }
+      :stay_overnight => if event.happens(none) { power(certain, depth - 1) } else { 0 }
+    }
+  )
+}
+
+// **The quoted odds are the real ones.** From any flight on a card, following the card gives just
+// that flight's chances of being on time, late and stranded.
+pub proof fn card_gives_quoted_odds(
+  card: Card,
+  plan: Plan,
+  offer: Frozen<Offer>,
+  ending: Ending,
+  depth: Int,
+) {
+  require card.follows(plan), plan.offers_at(offer.flight.from.airport).has(offer)
+  require any leg in card.legs { leg.flight == offer.flight }
+  require depth >= offer.odds.depth
+  decreases depth
+  claim card.chance(offer.flight.name, :ends(plan.trip, ending), depth)
+    == offer.odds.scaled(ending, depth)
+
+  event = Event.ends(plan.trip, ending)
+  if card.legs.first_where(listed => listed.flight == offer.flight) is some(leg) {
+    prove every row in leg.rows {
+      card.chance_after(row.advice, event, depth - 1)
+        == row.advice.quoted(plan.trip, ending, depth - 1)
+    } by {
+      if row.advice is :go_to(next) { card_gives_quoted_odds(card, plan, next, ending, depth - 1) }
+    }
+
+    leg_gives_average(card, plan, leg, ending, depth)
+    average_at_any_depth(plan, offer, ending, depth)
+  }
+}

@@ -1,4 +1,4 @@
-// What stays true while a card's flights are being found.
+// What stays true while a card's flights are being found, and what following one leg gives.
 part of card
 
 // The flights that have been found are `first`, and one later flight for each name in `seen`.
@@ -46,4 +46,34 @@ proof fn all_are_found(plan: Plan, first: Flight, legs: [Leg], seen: Set<Text>, 
       if row.advice is :go_to(next) { plan.weighs(next.flight) }
     }
   }
+}
+
+pub spec fn Card.chance_after(self, advice: Advice, event: Event, depth: Int) -> Int {
+  match advice {
+    :go_to(next) => @chance(next.flight.name, event, depth)
+    :arrived(time) => if event.happens(time) { power(certain, depth) } else { 0 }
+    :stay_overnight => if event.happens(none) { power(certain, depth) } else { 0 }
+  }
+}
+
+// A flight's name finds its own leg, since no other has that name.
+pub proof fn chance_by_rows(card: Card, leg: Leg, event: Event, depth: Int) {
+  require card.legs.has(leg), depth > 0
+  claim card.chance(leg.flight.name, event, depth)
+    == leg.rows.sum(row => row.outcome.weight * card.chance_after(row.advice, event, depth - 1))
+
+  prove card.legs.first_where(listed => listed.flight.name == leg.flight.name) == leg
+}
+
+proof fn leg_gives_average(card: Card, plan: Plan, leg: Leg, ending: Ending, depth: Int) {
+  require card.legs.has(leg), leg.follows(plan), depth > 0
+  require every row in leg.rows {
+    card.chance_after(row.advice, :ends(plan.trip, ending), depth - 1)
+      == row.advice.quoted(plan.trip, ending, depth - 1)
+  }
+
+  claim card.chance(leg.flight.name, :ends(plan.trip, ending), depth)
+    == plan.quoted_after(leg.flight, ending, depth - 1)
+
+  chance_by_rows(card, leg, :ends(plan.trip, ending), depth)
 }
