@@ -2,7 +2,7 @@
 import cli
 import io
 import system
-import ./arrivals { Arrivals }
+import ./arrivals { Arrivals, arrivals_match_quote }
 import ./card { Card }
 import ./clock { Time }
 import ./parse { BadLine }
@@ -90,6 +90,36 @@ fn booked_flight(plan: Plan, wanted: Text?) -> Flight? {
 }
 
 fn answer(options: Options, text: Str) -> Text {
+  // There's one plan, for the timetable that was read and the trip that was asked for.
+  claim Plan.new.calls.size <= 1
+  claim before Plan.new(schedule, trip) {
+    last parse.parse_timetable returned parsed
+      and identical(schedule, parsed)
+      and (trip.start.gate, trip.start.time) == (options.from, options.at)
+      and (trip.deadline, trip.last_boarding) == (options.by, options.last_boarding)
+      and trip.destination == options.to.upper_ascii()
+  }
+
+  // **The card that's printed** follows that plan, and starts with the booked flight.
+  claim before report.fallback_card(plan, card, _) {
+    last Plan.new returned made
+      and identical(plan, made)
+      and card.follows(plan)
+      and last booked_flight returned some(first)
+      and card.legs[0].flight == first
+  }
+
+  // **The arrivals that are printed** are that card's, and add up to its first flight's odds.
+  claim before report.arrival_times(trip, first, arrivals, _) {
+    any report.fallback_card(plan, card, _) returned _ {
+      (trip, first) == (plan.trip, card.legs[0].flight)
+        and arrivals.come_from(card)
+        and every offer in plan.offers_at(first.from.airport) {
+          offer.flight != first or arrivals.add_up_to(offer.odds, trip)
+        }
+    }
+  }
+
   schedule = parse.parse_timetable(text)
   plan = Plan.new(schedule, trip_from(options, schedule))
   digits: Digits = if options.exact { :exact } else { :rounded }
@@ -103,7 +133,15 @@ fn answer(options: Options, text: Str) -> Text {
   if booked_flight(plan, options.first) is some(first) {
     card = Card.new(plan, first)
     sections.push(report.fallback_card(plan, card, digits))
-    sections.push(report.arrival_times(plan.trip, first, Arrivals.of(card), digits))
+
+    arrivals = Arrivals.of(card)
+    prove every offer in plan.offers_at(first.from.airport) {
+      if offer.flight == first { arrivals.add_up_to(offer.odds, plan.trip) }
+    } by {
+      arrivals_match_quote(arrivals, card, plan, offer)
+    }
+
+    sections.push(report.arrival_times(plan.trip, first, arrivals, digits))
   }
 
   sections.join("\n")

@@ -251,7 +251,10 @@ pub fn Plan.advise(self, here: Whereabouts) -> Advice {
 // Returns the flights that the passenger could start with, best first.
 pub fn Plan.first_flights(self) -> List<Frozen<Offer>> {
   claim if succeeds {
-    every offer in result { has_time(@walks, @trip.start, offer.flight) }
+    every offer in result {
+      @offers_at(@trip.start.gate.airport).has(offer)
+        and has_time(@walks, @trip.start, offer.flight)
+    }
   }
 
   claim if succeeds {
