@@ -60,6 +60,10 @@ fn Chance.round(self) -> Rounded {
 
 // Returns a percentage with two decimal places.
 pub fn Chance.rounded(self) -> Text {
+  // The text makes no false promise either.
+  claim (result == "0.00%") == (@count.value() == 0)
+  claim (result == "100.00%") == (@count.value() == big.power(certain, @depth))
+
   match @round() {
     :almost_never => "<0.01%"
     :hundredths(count) => "{count / 100}.{(count % 100).zero_pad(2)}%"

@@ -31,3 +31,22 @@ test "rounding goes to the nearest, but never to 0% or 100%" {
   expect out_of_a_trillion(999_999_999_999).rounded() == ">99.99%"
   expect out_of_a_trillion(1_000_000_000_000).rounded() == "100.00%"
 }
+
+test "a chance that's next to either end is never shown as that end, however deep it is" {
+  depth = each(1, 2, 3, 4, 50, 1000)
+  least = Chance { count: Nat.from_u64(1), depth }
+  most = Chance {
+    count: whole(depth).checked_sub(least.count) else panic("it's at least 1"),
+    depth,
+  }
+
+  expect (least.rounded(), most.rounded()) == ("<0.01%", ">99.99%")
+  expect least.exact() == "0.{"0".repeat(6 * depth - 3)}1%"
+  expect most.exact() == "99.{"9".repeat(6 * depth - 2)}%"
+}
+
+test "every hundredth of a percent is printed as itself" {
+  for hundredths in 0..=10_000 {
+    expect parse_weight(Chance.of(100 * hundredths).rounded()) == 100 * hundredths
+  }
+}
