@@ -159,9 +159,6 @@ fn share_out(edit counts: Map<Progress, Nat>, count: Nat, leg: Leg) {
   for at, row in leg.rows {
     invariant total(counts)
       == total(old counts) + count.value() * leg.rows[..at].sum(done => done.outcome.weight)
-    invariant every question: Question {
-      question.rise(old counts, counts) == count.value() * question.after_rows(leg.rows[..at])
-    }
 
     add_share(edit counts, progress_after(row.advice), count, row.outcome.weight)
   }

@@ -141,7 +141,6 @@ pub fn Plan.new(schedule: Timetable, trip: Trip) -> Plan {
     .sorted_by(flight => (flight.closes.minutes, flight.name[..]))
   var plan = Plan { trip, walks: schedule.walks, boards: Map() }
   for at, flight in reverse flights {
-    invariant identical(plan.walks, schedule.walks) and plan.trip == trip
     invariant every other: Flight { plan.weighs(other) == flights[at..].has(other) }
 
     plan.add(flight)

@@ -133,8 +133,6 @@ proof fn advice_beats_offer(plan: Plan, here: Whereabouts, rival: Frozen<Offer>,
 proof fn advice_beats_staying(advice: Advice, trip: Trip, depth: Int) {
   require advice.depth() <= depth
   claim advice.matches_or_beats(trip, 0, power(certain, depth), depth)
-
-  big.exponents_add(certain, advice.depth(), depth - advice.depth())
 }
 
 proof fn scaling_keeps_order(a: Odds, b: Odds, ending: Ending, depth: Int) {
