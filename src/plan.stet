@@ -62,6 +62,7 @@ pub spec fn Trip.ending(self, arrival: Time?) -> Ending {
   if time.minutes <= @deadline.minutes { :on_time } else { :late }
 }
 
+// The most flights that a passenger may try by following this advice.
 pub spec fn Advice.depth(self) -> Int {
   if self is :go_to(offer) { offer.odds.depth } else { 0 }
 }
@@ -149,6 +150,7 @@ pub fn Plan.new(schedule: Timetable, trip: Trip) -> Plan {
   plan
 }
 
+// Works out a flight's odds and ranks it. Flights are added from the last to close to the first.
 fn Plan.add(edit self, flight: Flight) {
   proved require every other: Flight {
     if @weighs(other) {

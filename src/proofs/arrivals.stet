@@ -36,6 +36,7 @@ spec fn are_on_card(legs: Map<Text, Leg>, card: Card) -> Bool {
   every name, leg in legs { leg.flight.name == name and card.legs.has(leg) }
 }
 
+// After `depth` flights, the counts give every event the chance that it had at the start.
 spec fn is_on_course(counts: Map<Progress, Nat>, card: Card, depth: Int) -> Bool {
   every question: Question {
     if question.depth >= 0 and question.card == card {
@@ -75,6 +76,7 @@ proof fn stays_on_course(
   claim is_on_course(after, card, depth + 1)
 }
 
+// Once every journey has ended, an event's chance is just the counts in which it happened.
 proof fn ends_on_course(counts: Map<Progress, Nat>, card: Card, depth: Int) {
   require is_on_course(counts, card, depth)
   require every entry in counts.entry_list() { entry.key is not :trying(_) }

@@ -21,6 +21,7 @@ spec fn leads_only_to(rows: [Row], names: Set<Text>) -> Bool {
   }
 }
 
+// Once nothing is waiting, each name that was seen has a leg, and it's the advised flight's own.
 proof fn all_are_found(plan: Plan, first: Flight, legs: [Leg], seen: Set<Text>, in_order: [Leg]) {
   require is_tracked(plan, first, legs.map(leg => leg.flight), seen), is_permutation(in_order, legs)
   require every leg in legs { leg.follows(plan) and leads_only_to(leg.rows, seen) }

@@ -26,6 +26,7 @@ proof fn branches_match_outcomes(plan: Plan, flight: Flight, branches: [Branch],
   }
 }
 
+// An average still holds when both sides are counted out of a larger whole.
 pub proof fn average_at_any_depth(plan: Plan, offer: Frozen<Offer>, ending: Ending, depth: Int) {
   require plan.is_average(offer.flight, offer.odds), offer.odds.depth <= depth
   claim offer.odds.scaled(ending, depth) == plan.quoted_after(offer.flight, ending, depth - 1)

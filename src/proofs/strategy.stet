@@ -110,6 +110,7 @@ proof fn averages_keep_order(
   }
 }
 
+// The advice is at least as good as any flight that can be caught, even a hopeless one.
 proof fn advice_beats_offer(plan: Plan, here: Whereabouts, rival: Frozen<Offer>, depth: Int) {
   require here.gate.airport != plan.trip.destination, plan.fits(depth)
   require plan.offers_at(here.gate.airport).has(rival), has_time(plan.walks, here, rival.flight)
@@ -135,6 +136,7 @@ proof fn advice_beats_staying(advice: Advice, trip: Trip, depth: Int) {
   claim advice.matches_or_beats(trip, 0, power(certain, depth), depth)
 }
 
+// Comparing two chances at a common depth is the same as cross-multiplying them.
 proof fn scaling_keeps_order(a: Odds, b: Odds, ending: Ending, depth: Int) {
   require a.depth <= depth, b.depth <= depth
 
