@@ -50,21 +50,45 @@ overnight", 2 for a mistake in the timetable or the options, and 3 if the output
   given, the command asks for it.
 
 ## What's proved
-These hold for every answer that's worked out:
-- Each first flight and each connection on the card leaves time for the walk before its gate closes.
-- Each row of the card has the advice for just the gate and the time at which it leaves the passenger.
-- The chances of all arrival times and of being stranded total exactly one. So do each flight's
-  chances of being on time, late and stranded.
-- Every flight of tonight's that's still open is weighed. Going by the odds worked out for them,
-  none that can be caught is likelier to be on time than the advised one, or as likely and less
-  likely to strand the passenger. They're told to stay only if none has a chance of arriving.
-- Averaging the odds after a flight's outcomes is exact.
-- Only what's impossible is rounded to 0%, and only what's certain to 100%.
+The proofs start from the timetable and the options once they've been read, and stop at the values
+that src/report.stet puts into words. They hold for every answer that's worked out, and don't say
+that there will be one. The numbers are those of the rules in NOTES.md.
+
+1. **Time to connect.** Each first flight and each connection on the card leaves time for the walk
+   before its gate closes. The walk is the one that the timetable gives, even from a gate to itself.
+2. **No second sight.** Each row of the card has the advice for just the gate and the time at which
+   it leaves the passenger. They learn of a delay on landing, and of a cancellation as the gate closes.
+3. **Nothing is left out.** The chances of all arrival times and of being stranded total exactly
+   one. So do each flight's chances of being on time, late and stranded.
+4. **Nothing does better.** No way of choosing among tonight's flights, from what has happened so
+   far, is likelier to be on time than the advice, or as likely and less likely to strand the
+   passenger. They're told to stay only if every such way would strand them (src/strategy.stet).
+5. **The quoted odds are the real ones.**
+   - A flight's odds are the exact average, over its own outcomes, of those of the advice after each.
+   - The card starts with the booked flight, which is the advised one unless `--first` is given. It
+     lists each flight that it advises just once, with a row for every outcome. All of them are in
+     the timetable, and are tonight's.
+   - Following the card from any of its flights gives just that flight's odds.
+   - Each arrival time is listed once, in order, with just the chance that following the card gives
+     it. Those chances add up to the booked flight's odds.
+6. **No false promises.** A chance is rounded to "0.00%" only if it's impossible, and to "100.00%"
+   only if it's certain.
 
 ## What's only tested
-That the backward pass as a whole finds the best possible odds, and that following the card gives
-those odds and arrival times, are tested against two slow models on generated timetables. One tries
-every choice, and the other follows the printed card through every way that the day could go.
-Reading the timetable and the options, looking up a walk, where and when an outcome leaves the
-passenger, when input is refused, the later tie-breaks and the printed text are only tested too. A
-script runs 30,000 flights, and a chain of 1,439 fallbacks.
+- Reading the timetable and the options, and finding the flight that `--first` names.
+- That good input gets an answer, and that bad input is refused with the right message.
+- The order of the first flights, and the tie-breaks after the overnight chance.
+- The order of the card after its first flight, and that it has no flight that can't be needed.
+- The printed text: which value goes in which cell, the "By then" totals, the digits of `--exact`,
+  and that rounding goes to the nearest.
+
+Besides examples, two slow models check the command on generated days. One tries every choice, and
+says what the recommendation, the first flights and the card have to be, cell by cell. The other
+follows the printed card through every way that the day could go, and says what the arrivals have to
+be. Both check exact and rounded figures. A day has up to ten flights, and may have early landings,
+ties, times after midnight, chances as fine as 0.0001%, and walks for a whole airport or within one
+gate. A script runs 30,000 flights, and a chain of 1,439 fallbacks.
+
+## What's checked at run time
+A flight's chances total 100%, and it doesn't land before its gate closes. The proofs rely on both,
+and a line that breaks either is refused. The command isn't proved to finish, or never to panic.
