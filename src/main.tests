@@ -146,6 +146,33 @@ test "a timetable that can't be used is refused" with scenarios {
   })
 }
 
+// The passenger has 15 minutes to connect, so the airport's walk would do and the gates' own won't.
+test "a walk is found however its gate's name is spelled" with scenarios {
+  south = each("Süd", "SÜD", "Su\u{308}d", "Süd\u{200b}")
+  flights = """
+    flight IN  A/1   09:45 10:00 H/Süd 11:00 +0=100%
+    flight OUT H/C7  11:15 11:30 Z/1   13:00 +0=100%
+    walk H/{south} H/C7 40
+    walk H 10
+    """
+  with_tool(() => {
+    expect answer_for("- --from A/1 --at 09:00 --to Z --by 13:00", flights)
+      .contains("No flight can get to Z tonight.")
+  })
+}
+
+test "a connection is found however its airport's name is spelled" with scenarios {
+  hub = each("Málaga", "MÁLAGA", "Ma\u{301}laga", "\u{feff}Málaga")
+  flights = """
+    flight IN  A/1     09:45 10:00 Málaga/1 11:00 +0=100%
+    flight OUT {hub}/1 11:15 11:30 Z/1      13:00 +0=100%
+    """
+  with_tool(() => {
+    expect answer_for("- --from A/1 --at 09:00 --to Z --by 13:00", flights)
+      .contains("lands MÁLAGA 11:00    100%  take OUT")
+  })
+}
+
 fn answer_for(arguments: Str, timetable_text: Str) -> Text {
   result = run_command(arguments, input: timetable_text)
   expect result.exit_code == 0
