@@ -8,7 +8,7 @@ import ./clock { Time }
 import ./parse { BadLine }
 import ./plan { Plan, Trip }
 import ./report { Digits }
-import ./timetable { Flight, Gate, MissingWalk, Timetable, Whereabouts }
+import ./timetable { Flight, Gate, MissingWalk, Timetable, Whereabouts, standard_spelling }
 
 // Works out a passenger's odds of arriving tonight, and recommends a first flight.
 data Options {
@@ -36,7 +36,7 @@ Options is cli.Cli {
 data BadTrip { message: Text }
 
 fn trip_from(options: Options, schedule: Timetable) -> Trip {
-  destination = options.to.upper_ascii()
+  destination = standard_spelling(options.to)
   if not schedule.has_gate(options.from) {
     fail BadTrip { message: "--from: the timetable has no flight or walk at {options.from}" }
   }
@@ -81,7 +81,7 @@ fn booked_flight(plan: Plan, wanted: Text?) -> Flight? {
 
   if wanted is some(name) {
     offers = plan.first_flights()
-    named = offers.first_where(offer => offer.flight.name == name.upper_ascii())
+    named = offers.first_where(offer => offer.flight.name == standard_spelling(name))
       else fail BadTrip { message: "--first: {name} isn't a first flight that can be caught" }
     return named.flight
   }
@@ -97,7 +97,7 @@ fn answer(options: Options, text: Str) -> Text {
       and identical(schedule, parsed)
       and (trip.start.gate, trip.start.time) == (options.from, options.at)
       and (trip.deadline, trip.last_boarding) == (options.by, options.last_boarding)
-      and trip.destination == options.to.upper_ascii()
+      and trip.destination == standard_spelling(options.to)
   }
 
   // **The card that's printed** follows that plan, and starts with the booked flight.

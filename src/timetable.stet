@@ -1,4 +1,5 @@
 // Flights, gates and the walks between them.
+import unicode
 import ./chance { Weight, certain }
 import ./clock { Minutes, Time }
 
@@ -39,14 +40,19 @@ pub spec fn has_unique_names(flights: [Flight]) -> Bool {
 
 pub data MissingWalk { from: Gate, to: Gate }
 
-// Reads the name of an airport, a gate or a flight. Its case is ignored, or "ord" would quietly be
-// another airport than "ORD".
-pub fn parse_name(text: Str) -> Text? {
-  if text.is_empty() or text.chars.any(c => c == '/' or c.is_space() or c.is_unsafe_to_print()) {
-    return none
-  }
+// Returns the spelling by which a name is compared and printed. It ignores case, invisible
+// characters and how an accent was typed, or "Málaga" would quietly be another airport than
+// "MÁLAGA".
+pub fn standard_spelling(name: Str) -> Text {
+  visible = unicode.split_where(name, c => unicode.is_default_ignorable(c)).join("")
+  unicode.nfc(unicode.upper(unicode.name_key(visible)))
+}
 
-  text.upper_ascii()
+// Reads the name of an airport, a gate or a flight.
+pub fn parse_name(text: Str) -> Text? {
+  if text.chars.any(c => c == '/' or c.is_space() or c.is_unsafe_to_print()) { return none }
+  name = standard_spelling(text)
+  if name.is_empty() { none } else { name }
 }
 
 pub Gate is Shown {

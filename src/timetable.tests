@@ -28,6 +28,14 @@ test "a malformed gate is refused" {
   expect Gate.read(each("ORD", "ORD/", "/B2", "ORD/B/2", "ORD/B 2", "ORD/\u{1b}")) is none
 }
 
+expect parse_name("\u{200b}") is none
+expect parse_name("Málaga") != parse_name("Malaga")
+
+// The desk copies names from the output, into --first or into a walk that's asked for.
+test "a name reads back as it's printed" (text: Text) {
+  if parse_name(text) is some(name) { expect parse_name(name) == name }
+}
+
 test "a walk takes as long either way, and overrides the airport's" {
   walks = Walks { ..one_walk(), by_airport: Map.of_pairs([("ORD", 20)]) }
   expect walks.minutes(gate("ORD/B2"), gate("ORD/C7")) == 12
