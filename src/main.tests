@@ -174,6 +174,15 @@ test "a connection is found however its airport's name is spelled" with scenario
   })
 }
 
+// Some spreadsheets end each line with just a CR. Here, the walks were added in another program.
+test "a comment doesn't hide the lines after a CR" with scenarios {
+  with_tool(() => {
+    (flights, walks) = evening.utf8_lossy().cut_text("\nwalk")
+    mixed = "{flights.replace("\n", "\r")}\nwalk SEA 10\nwalk{walks else ""}"
+    expect run_command("- {to_seattle}", input: mixed) == run_trip()
+  })
+}
+
 fn answer_for(arguments: Str, timetable_text: Str) -> Text {
   result = run_command(arguments, input: timetable_text)
   expect result.exit_code == 0
