@@ -1,3 +1,6 @@
+import random
+import ./days
+
 const sample = """
   # A comment, and then a blank line.
 
@@ -38,6 +41,30 @@ test "a timetable is read, with its possible outcomes in order" {
 
 expect parse_timetable("") == Timetable {}
 expect parse_timetable("\u{feff}" + sample.replace("\n", "\r\n")) == parse_timetable(sample)
+
+// These are all that Unicode counts as the end of a line.
+const line_breaks: List<Text> = [
+  "\n",
+  "\r\n",
+  "\r",
+  "\u{b}",
+  "\u{c}",
+  "\u{85}",
+  "\u{2028}",
+  "\u{2029}",
+]
+
+test "every line is read and counted, however each one ends" (seed: u64) {
+  var rng = random.new(seed), text = ""
+  plain = days.random_day(seed).text()
+  for line in plain.lines() {
+    comment = ["", " # a note", "#"][rng.below(3)]
+    text.add("{line}{comment}{line_breaks[rng.below(line_breaks.size)]}")
+  }
+
+  expect parse_timetable(text) == parse_timetable(plain)
+  expect mistake_in("{text}train").starts_with("{plain.lines().size + 1}: ")
+}
 
 test "a flight's chances have to total exactly 100%" {
   expect mistake_in_outcomes("+0=100%") == "none"
