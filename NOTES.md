@@ -24,5 +24,6 @@
 - Staying at one gate takes no time, unless a walk from that gate to itself is given. Walks aren't chained through a third gate, and there are none between airports.
 - A missing walk is asked for one at a time, and may be for a flight that this passenger would turn out not to need.
 - Names ignore case, invisible characters and how an accent was typed, and are printed in capitals. The accents themselves count, even the dot on a Turkish İ. Each flight needs a name of its own, even two legs with one flight number.
+- A line, and any comment on it, ends at any of Unicode's line breaks, even a CR by itself.
 - A starting gate or a destination that the timetable never names is refused as a likely typing mistake. So is a deadline or a last boarding that's before the start.
 - A flight may land early, but not before it departs. An outcome with a chance of 0% is ignored.

@@ -1,5 +1,6 @@
 // Reads a timetable from its text. README.md describes the format.
 import big { Nat }
+import unicode
 import ./chance { Chance, certain }
 import ./clock { Time }
 import ./timetable { Fate, Flight, Gate, Outcome, Timetable, Walks }
@@ -16,7 +17,7 @@ pub fn parse_timetable(text: Str) -> Timetable {
   claim if succeeds { timetable.has_unique_names(result.flights) }
 
   var flights = Map<Text, Flight>(), walks = Walks {}
-  for index, line in text.lines() {
+  for index, line in split_lines(text) {
     invariant is_by_name(flights)
 
     words = line.cut('#').0.words().list()
@@ -27,6 +28,14 @@ pub fn parse_timetable(text: Str) -> Timetable {
 
   Timetable { flights: flights.values(), walks }
 }
+
+// `lines` knows only LF and CR LF. At any other line break, a comment would run on and quietly hide
+// the lines after it.
+fn split_lines(text: Str) -> List<Str> {
+  text.lines().flat_map(line => unicode.split_where(line, is_line_break))
+}
+
+fn is_line_break(c: Char) -> Bool { c is '\n'..='\r' | '\u{85}' | '\u{2028}' | '\u{2029}' }
 
 spec fn is_by_name(flights: Map<Text, Flight>) -> Bool {
   every name, flight in flights { flight.name == name }
