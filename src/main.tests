@@ -183,6 +183,25 @@ test "a comment doesn't hide the lines after a CR" with scenarios {
   })
 }
 
+// The way past OFF's gate is shorter than the timetable's walk to SOON, which is too long.
+test "a flight that's already cancelled is never booked, listed or put on a card" with scenarios {
+  flights = """
+    flight IN    B/1 07:45 08:00 A/DESK 09:00 +0=100%
+    flight OFF   A/1 09:05 09:20 Z/1    11:00 +0=0% cancelled=100%
+    flight SOON  A/2 09:15 09:30 Z/1    11:00 +0=100%
+    flight LATER A/2 10:15 10:30 Z/1    12:00 +0=90% +30=10%
+    walk A/DESK A/1 2
+    walk A/1 A/2 3
+    walk A 20
+    """
+  (start, booking) = each(("A/DESK --at 09:00", "LATER"), ("B/1 --at 07:00", "IN"))
+  with_tool(() => {
+    output = answer_for("- --from {start} --to Z --by 12:00", flights)
+    expect output.contains("Book {booking}: on time 90.00%, overnight 0.00%.")
+    expect not output.contains("OFF")
+  })
+}
+
 fn answer_for(arguments: Str, timetable_text: Str) -> Text {
   result = run_command(arguments, input: timetable_text)
   expect result.exit_code == 0
