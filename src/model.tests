@@ -32,6 +32,7 @@ fn Day.walk(self, from: Int, to: Int) -> Int {
 
 fn Day.can_board(self, gate: Int, minute: Int, service: Service) -> Bool {
   airport_of(gate) == airport_of(service.from)
+    and not service.cases.has(Case { delay: none, millionths: million })
     and minute + @walk(gate, service.from) < service.closes <= @last_boarding
 }
 

@@ -4,7 +4,9 @@ import ./board { Board, Offer, first_usable }
 import ./chance { certain }
 import ./clock { Time }
 import ./odds { Branch, Ending, Odds, average, can_arrive, is_no_worse }
-import ./timetable { Flight, Outcome, Timetable, Walks, Whereabouts, has_time, has_unique_names }
+import ./timetable {
+  Flight, Outcome, Timetable, Walks, Whereabouts, has_time, has_unique_names, may_fly,
+}
 
 part strategy, proofs/plan, proofs/strategy
 
@@ -132,6 +134,14 @@ pub fn Plan.new(schedule: Timetable, trip: Trip) -> Plan {
       if result.weighs(flight) {
         schedule.flights.has(flight) and flight.closes.minutes <= trip.last_boarding.minutes
       }
+    }
+  }
+
+  // **No flight is offered that's already cancelled.** Only those that are weighed can be listed,
+  // booked or put on a card.
+  claim if succeeds {
+    every flight: Flight {
+      if result.weighs(flight) { may_fly(flight) }
     }
   }
 

@@ -68,6 +68,11 @@ pub Gate is FromText {
   }
 }
 
+// Whether a flight has any chance of flying. If not, it's already cancelled.
+pub spec fn may_fly(flight: Flight) -> Bool {
+  any outcome in flight.outcomes { outcome.fate is :lands(_) and outcome.weight > 0 }
+}
+
 // Returns where this fate leaves a passenger, and when they find out.
 pub fn Flight.leaves(self, fate: Fate) -> Whereabouts {
   // Nobody hears of a cancellation before the gate closes, or of a delay before they've landed.
