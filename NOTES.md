@@ -20,6 +20,7 @@
 - Flights with the same chance of being on time are ranked by the lower overnight chance, then the earlier average arrival, then fewer flights tried on average, then the earlier gate closing, then the name. The order of the timetable's lines never matters.
 - The passenger can switch to any flight that they can reach, on any airline, and there's always a seat.
 - Every first flight that can be caught is listed, even a dead end, but one with no chance of arriving is never advised.
+- A flight with `cancelled=100%` can't be caught, so it's never listed or advised.
 - The journey ends at the first landing at the destination airport, with no walk.
 - Staying at one gate takes no time, unless a walk from that gate to itself is given. Walks aren't chained through a third gate, and there are none between airports.
 - A missing walk is asked for one at a time, and may be for a flight that this passenger would turn out not to need.

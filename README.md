@@ -63,6 +63,7 @@ that there will be one. The numbers are those of the rules in NOTES.md.
 4. **Nothing does better.** No way of choosing among tonight's flights, from what has happened so
    far, is likelier to be on time than the advice, or as likely and less likely to strand the
    passenger. They're told to stay only if every such way would strand them (src/strategy.stet).
+   A flight that's already cancelled isn't a choice, and is never a first flight or on the card.
 5. **The quoted odds are the real ones.**
    - A flight's odds are the exact average, over its own outcomes, of those of the advice after each.
    - The card starts with the booked flight, which is the advised one unless `--first` is given. It

@@ -98,11 +98,13 @@ pub spec fn Plan.is_average(self, flight: Flight, odds: Odds) -> Bool {
     }
 }
 
-// Each of tonight's flights that's still open is weighed, unless it leaves from the destination.
+// Each of tonight's flights that's still open and may fly is weighed, unless it leaves from the
+// destination.
 pub spec fn Plan.weighs_all(self, flights: [Flight]) -> Bool {
   every flight in flights {
     if @trip.start.time.minutes < flight.closes.minutes <= @trip.last_boarding.minutes
-        and flight.from.airport != @trip.destination {
+        and flight.from.airport != @trip.destination
+        and may_fly(flight) {
       @weighs(flight)
     }
   }
@@ -116,6 +118,7 @@ fn Trip.could_use(self, flight: Flight) -> Bool {
   flight.closes.minutes > @start.time.minutes
     and not @is_tomorrow(flight)
     and flight.from.airport != @destination
+    and flight.outcomes.any(outcome => outcome.fate is not :cancelled and outcome.weight > 0)
 }
 
 // Fails if it needs a walk that the timetable doesn't give.

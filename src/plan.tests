@@ -62,7 +62,7 @@ test "nobody is sent on a needless round trip, or to a flight that's sure to be 
     flight OFF  A/1 11:30 11:30 Z/1 12:00 cancelled=100%
     flight REAL A/1 12:00 12:00 Z/1 13:00 +0=100%
     """)
-  expect plan.summary() == "REAL 100% 0%, OFF 100% 0%, OUT 100% 0%"
+  expect plan.summary() == "REAL 100% 0%, OUT 100% 0%"
 }
 
 // All four land at 12:00, whenever they're due. Neither way of sorting the due times or the
