@@ -202,6 +202,23 @@ test "a flight that's already cancelled is never booked, listed or put on a card
   })
 }
 
+test "tonight ends at 03:00, and the bad news is only about tonight's flights" with scenarios {
+  flights = """
+    flight SLOW A/1 03:00+1 03:15+1 Z/1 10:00+1 +0=100%
+    flight DAWN A/1 03:01+1 03:15+1 Z/1 07:00+1 +0=100%
+    """
+  trip = "- --from A/1 --at 22:00 --to Z --by 09:00+1"
+  with_tool(() => {
+    expect answer_for(trip, flights).lines()[1..4] == [
+      "Left out as tomorrow's: 1 flight closing after 03:00+1",
+      "",
+      "No flight tonight can meet the deadline. Book SLOW: on time 0.00%, overnight 0.00%.",
+    ]
+    expect answer_for("{trip} --last-boarding 09:00+1", flights)
+      .contains("\nBook DAWN: on time 100.00%")
+  })
+}
+
 fn answer_for(arguments: Str, timetable_text: Str) -> Text {
   result = run_command(arguments, input: timetable_text)
   expect result.exit_code == 0
