@@ -321,3 +321,26 @@ test "how a name is spelled makes no difference, wherever it's given" (seed: u64
       == answer_for(arguments, day.text()).words().list()
   })
 }
+
+fn check_left_out(day: days.Day) {
+  lines = answer_for(day.arguments(), day.text()).lines()
+  left_out = day.services.count(service => service.closes > day.last_boarding)
+  expect lines[1].starts_with("Left out as tomorrow's: {left_out} flight") == (left_out > 0)
+
+  // If some flight could be on time, then any bad news has to say that it's only about tonight.
+  if model.can_be_on_time(days.Day { ..day, last_boarding: 48 * 60 }) {
+    expect lines.all(line => not line.starts_with("No flight") or line.contains("tonight"))
+  }
+}
+
+test "an answer owns up to the flights that it leaves out as tomorrow's" with scenarios {
+  set_time_limit(120s)
+  with_tool(
+    () => for seed in 0..300 {
+      day = days.random_day(u64(seed))
+      for minutes in 0..10 {
+        check_left_out(days.Day { ..day, last_boarding: day.start + minutes })
+      }
+    }
+  )
+}

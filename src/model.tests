@@ -147,6 +147,8 @@ fn table_lines(output: Str, title: Str, heading_lines: Int) -> List<Text> {
 
 pub fn recommended(day: Day) -> Text? { day.advice(0, day.start)?.service.name }
 
+pub fn can_be_on_time(day: Day) -> Bool { day.best_from(0, day.start).on_time != zero }
+
 pub fn check_first_flights(day: Day, output: Str) {
   expected = day.choices(0, day.start).map(choice => {
     Choice { service, outlook } = choice
