@@ -111,8 +111,9 @@ test "a card has every digit of an outcome's chance, and of its odds with --exac
 
 test "bad news is said plainly" with scenarios {
   with_tool(() => {
-    expect run_trip("--by 20:00").stdout
-      .contains("No flight can meet the deadline. Book NE205: on time 0.00%, overnight 0.19%.")
+    expect run_trip("--by 20:00").stdout.contains(
+      "No flight tonight can meet the deadline. Book NE205: on time 0.00%, overnight 0.19%."
+    )
     expect run_trip("--last-boarding 22:25").stdout
       .contains("Left out as tomorrow's: 1 flight closing after 22:25\n")
     expect run_trip("--at 18:00") == CommandResult {

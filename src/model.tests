@@ -165,7 +165,7 @@ pub fn check_first_flights(day: Day, output: Str) {
 fn Day.recommendation(self) -> Text {
   Choice { service, outlook } =
     @advice(0, @start) else return "No flight can get to P3 tonight. Stay overnight."
-  warning = if outlook.on_time == zero { "No flight can meet the deadline. " } else { "" }
+  warning = if outlook.on_time == zero { "No flight tonight can meet the deadline. " } else { "" }
   "{warning}Book {service.name}: on time {@percent(outlook.on_time)},"
     + " overnight {@percent(outlook.overnight())}."
 }

@@ -33,7 +33,12 @@ pub fn recommendation(plan: Plan, digits: Digits) -> Text {
     else return "No flight can get to {plan.trip.destination} tonight. Stay overnight.\n"
   on_time = digits.percent(offer.odds.on_time_chance())
   overnight = digits.percent(offer.odds.stranded_chance())
-  warning = if offer.odds.on_time.is_zero() { "No flight can meet the deadline. " } else { "" }
+  warning = if offer.odds.on_time.is_zero() {
+    "No flight tonight can meet the deadline. "
+  } else {
+    ""
+  }
+
   "{warning}Book {offer.flight.name}: on time {on_time}, overnight {overnight}.\n"
 }
 
