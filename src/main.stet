@@ -3,6 +3,7 @@ import cli
 import io
 import system
 import ./arrivals { Arrivals, arrivals_match_quote }
+import ./board { Offer }
 import ./card { Card }
 import ./clock { Time }
 import ./parse { BadLine }
@@ -98,6 +99,19 @@ fn answer(options: Options, text: Str) -> Text {
       and (trip.start.gate, trip.start.time) == (options.from, options.at)
       and (trip.deadline, trip.last_boarding) == (options.by, options.last_boarding)
       and trip.destination == standard_spelling(options.to)
+  }
+
+  // **The recommendation and the first flights that are printed** are that plan's.
+  claim before report.recommendation(plan, _) {
+    last Plan.new returned made and identical(plan, made)
+  }
+
+  claim before report.first_flights(offers, _) {
+    last Plan.new returned made and every offer: Frozen<Offer> {
+      offers.has(offer)
+        == (made.offers_at(made.trip.start.gate.airport).has(offer)
+          and timetable.has_time(made.walks, made.trip.start, offer.flight))
+    }
   }
 
   // **The card that's printed** follows that plan, and starts with the booked flight.
