@@ -44,6 +44,7 @@ overnight", 2 for a mistake in the timetable or the options, and 3 if the output
     walk ORD 20              # between any other two gates at ORD
 
 - Write all times on one clock, whatever the time zone. After midnight, add `+1`, as in `00:15+1`.
+  Without it, `00:15` is this morning, both here and in the options.
 - A delay is in minutes after the due time, and ends when the passenger is off the plane.
 - A flight's chances have up to four decimal places, and total 100% with its cancellation.
 - A passenger has to reach a gate at least a minute before it closes. If a walk is needed and isn't
@@ -76,12 +77,13 @@ that there will be one. The numbers are those of the rules in NOTES.md.
    only if it's certain.
 
 ## What's only tested
-- Reading the timetable and the options, and finding the flight that `--first` names.
+- Reading the timetable and the options, telling which spellings are the same name, and finding the
+  flight that `--first` names.
 - That good input gets an answer, and that bad input is refused with the right message.
 - The order of the first flights, and the tie-breaks after the overnight chance.
 - The order of the card after its first flight, and that it has no flight that can't be needed.
-- The printed text: which value goes in which cell, the "By then" totals, the digits of `--exact`,
-  and that rounding goes to the nearest.
+- The printed text: the heading, the "Book" line, which value goes in which cell, the "By then"
+  totals, the digits of `--exact`, and that rounding goes to the nearest.
 
 Besides examples, two slow models check the command on generated days. One tries every choice, and
 says what the recommendation, the first flights and the card have to be, cell by cell. The other
