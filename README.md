@@ -49,6 +49,8 @@ overnight", 2 for a mistake in the timetable or the options, and 3 if the output
 - A flight's chances have up to four decimal places, and total 100% with its cancellation.
 - A passenger has to reach a gate at least a minute before it closes. If a walk is needed and isn't
   given, the command asks for it.
+- Walks aren't chained, so a short cut needs a line of its own. If DESK to A1 takes 2 minutes and A1
+  to A2 takes 3, DESK to A2 still takes the airport's walk until you add `walk BOS/DESK BOS/A2 5`.
 
 ## What's proved
 The proofs start from the timetable and the options once they've been read, and stop at the values
