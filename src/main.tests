@@ -220,6 +220,153 @@ test "tonight ends at 03:00, and the bad news is only about tonight's flights" w
   })
 }
 
+const by_midnight = "--at 15:00 --to SEA --by 23:59"
+
+test "a mistyped gate in a walk gets a warning, and isn't guessed" with scenarios {
+  flights = """
+    flight A BOS/A1 15:45 16:00 ORD/B2 18:40 +0=100%
+    flight B ORD/C7 19:10 19:25 SEA/N1 23:45 +0=100%
+    walk ORD/B02 ORD/C7 40
+    walk ORD 10
+    """
+  expected = """
+    From BOS/A1 at 15:00 to SEA by 23:59
+    Check the walks: no flight uses ORD/B02
+
+    Book A: on time 100.00%, overnight 0.00%.
+
+    First flight  Gate  Closes  Departs  To   Due    On time   Late  Overnight
+    A             A1    15:45   16:00    ORD  18:40  100.00%  0.00%      0.00%
+
+    Fallback card for A
+    Flight  If it            Chance  Then            Gate    Closes    Walk  On time  Overnight
+    A       lands ORD 18:40    100%  take B          ORD/C7  19:10   10 min  100.00%      0.00%
+    B       lands SEA 23:45    100%  arrive on time
+
+    Arrivals with A
+    Time        Chance  By then
+    23:45      100.00%  100.00%  on time
+    overnight    0.00%
+
+    """
+  with_tool(() => {
+    expect run_command("- --from BOS/A1 {by_midnight}", input: flights)
+      == CommandResult { stdout: expected }
+  })
+}
+
+test "each unused gate is named once, in order, and any flight counts as a use" with scenarios {
+  flights = """
+    flight A BOS/A1 15:45 16:00 ORD/B2 18:40 +0=70% +10=30%
+    flight B ORD/C7 19:10 19:25 SEA/N1 23:45 +0=100%
+    flight GONE ORD/D1 09:00 09:15 SEA/N1 13:30 +0=100%
+    flight OFF ORD/D2 20:00 20:15 SEA/N1 00:30+1 cancelled=100%
+    flight NEXT ORD/D3 07:00+1 07:15+1 SEA/N1 11:30+1 +0=100%
+    walk ORD/C7 ORD/B9 12
+    walk ORD/b9 ORD/B2 3
+    walk ORD/B2 ORD/B10 4
+    walk ORD/B10 ORD/B11 1
+    walk ORD/C7 ORD/D1 6
+    walk ORD/C7 ORD/D2 7
+    walk ORD/C7 ORD/D3 8
+    walk ORD 10
+    walk BOS/DESK BOS/A01 9
+    walk BOS 5
+    """
+  expected = """
+    From BOS/DESK at 15:00 to SEA by 23:59
+    Left out as tomorrow's: 1 flight closing after 03:00+1
+    Check the walks: no flight uses BOS/A01
+    Check the walks: no flight uses ORD/B10
+    Check the walks: no flight uses ORD/B9
+
+    Book A: on time 100.00%, overnight 0.00%.
+
+    First flight  Gate  Closes  Departs  To   Due    On time   Late  Overnight
+    A             A1    15:45   16:00    ORD  18:40  100.00%  0.00%      0.00%
+
+    Fallback card for A
+    Flight  If it            Chance  Then            Gate    Closes    Walk  On time  Overnight
+    A       lands ORD 18:40     70%  take B          ORD/C7  19:10   10 min  100.00%      0.00%
+            lands ORD 18:50     30%  take B          ORD/C7  19:10   10 min  100.00%      0.00%
+    B       lands SEA 23:45    100%  arrive on time
+
+    Arrivals with A
+    Time        Chance  By then
+    23:45      100.00%  100.00%  on time
+    overnight    0.00%
+
+    """
+  with_tool(() => {
+    expect answer_for("- --from BOS/DESK {by_midnight}", flights) == expected
+  })
+}
+
+test "only the printed card's general walks get a warning" with scenarios {
+  flights = """
+    flight A BOS/A1 15:45 16:00 ORD/B2 18:40 +0=100%
+    flight B ORD/C7 19:10 19:25 SEA/N1 23:45 +0=100%
+    flight C BOS/A2 15:20 15:35 SEA/N2 21:30 +0=50% +180=40% cancelled=10%
+    walk BOS/DESK BOS/A1 5
+    walk BOS/DESK BOS/A2 6
+    walk BOS/A2 BOS/AI 30
+    walk BOS 8
+    walk ORD/B2 ORD/C7 14
+    walk ORD/C7 ORD/C9 2
+    walk ORD 10
+    """
+  with_best = """
+    From BOS/DESK at 15:00 to SEA by 23:59
+
+    Book A: on time 100.00%, overnight 0.00%.
+
+    First flight  Gate  Closes  Departs  To   Due    On time    Late  Overnight
+    A             A1    15:45   16:00    ORD  18:40  100.00%   0.00%      0.00%
+    C             A2    15:20   15:35    SEA  21:30   60.00%  40.00%      0.00%
+
+    Fallback card for A
+    Flight  If it            Chance  Then            Gate    Closes    Walk  On time  Overnight
+    A       lands ORD 18:40    100%  take B          ORD/C7  19:10   14 min  100.00%      0.00%
+    B       lands SEA 23:45    100%  arrive on time
+
+    Arrivals with A
+    Time        Chance  By then
+    23:45      100.00%  100.00%  on time
+    overnight    0.00%
+
+    """
+  with_other = """
+    From BOS/DESK at 15:00 to SEA by 23:59
+    Check the walks: no flight uses BOS/AI
+
+    Book A: on time 100.00%, overnight 0.00%.
+
+    First flight  Gate  Closes  Departs  To   Due    On time    Late  Overnight
+    A             A1    15:45   16:00    ORD  18:40  100.00%   0.00%      0.00%
+    C             A2    15:20   15:35    SEA  21:30   60.00%  40.00%      0.00%
+
+    Fallback card for C
+    Flight  If it              Chance  Then            Gate    Closes    Walk  On time  Overnight
+    C       lands SEA 21:30       50%  arrive on time
+            lands SEA 00:30+1     40%  arrive late
+            is cancelled          10%  take A          BOS/A1  15:45    8 min  100.00%      0.00%
+    A       lands ORD 18:40      100%  take B          ORD/C7  19:10   14 min  100.00%      0.00%
+    B       lands SEA 23:45      100%  arrive on time
+
+    Arrivals with C
+    Time       Chance  By then
+    21:30      50.00%   50.00%  on time
+    23:45      10.00%   60.00%  on time
+    00:30+1    40.00%  100.00%  late
+    overnight   0.00%
+
+    """
+  with_tool(() => {
+    expect answer_for("- --from BOS/DESK {by_midnight}", flights) == with_best
+    expect answer_for("- --from BOS/DESK {by_midnight} --first C", flights) == with_other
+  })
+}
+
 fn answer_for(arguments: Str, timetable_text: Str) -> Text {
   result = run_command(arguments, input: timetable_text)
   expect result.exit_code == 0
