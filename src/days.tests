@@ -6,7 +6,10 @@ pub const million = 1_000_000
 
 // Airports are numbered 0 to 3, and the trip is from gate 0 of the first to the last.
 pub const destination = 3
-const gates_per_airport = 3
+
+// Flights use only an airport's first few gates. The rest are for stray walks.
+const gates_per_airport = 12
+const flight_gates = 3
 
 // A delay of none is a cancellation.
 pub data Case { delay: Int?, millionths: Int }
@@ -71,8 +74,8 @@ fn random_service(edit rng: Rng, name: Str, start: Int) -> Service {
   delays: List<Int?> = if due > departs { [departs - due, 0, 1, 4, none] } else { [0, 1, 4, none] }
   Service {
     name,
-    from: gates_per_airport * from + rng.below(gates_per_airport),
-    to: gates_per_airport * to + rng.below(gates_per_airport),
+    from: gates_per_airport * from + rng.below(flight_gates),
+    to: gates_per_airport * to + rng.below(flight_gates),
     closes,
     departs,
     due,
@@ -118,16 +121,35 @@ fn random_twin(edit rng: Rng, name: Str, original: Service) -> Service {
 fn random_walks(edit rng: Rng, airport_walks: [Int?]) -> List<Walk> {
   var walks = List<Walk>()
   for high in 0..gates_per_airport * airport_walks.size {
+    if high % gates_per_airport >= flight_gates { continue }
     for low in gates_per_airport * airport_of(high)..=high {
       is_needed = low != high and airport_walks[airport_of(high)] is none
       if is_needed or (low, high) == (0, 1) or rng.chance(0.3) {
-        (from, to) = if rng.chance(0.5) { (low, high) } else { (high, low) }
-        walks.push(Walk { from, to, minutes: rng.below(3) })
+        walks.push(random_walk(edit rng, low, high))
       }
     }
   }
 
   walks
+}
+
+// Adds walks to gates that no flight uses, as slips of the keyboard or other days' gates would.
+pub fn Day.with_stray_walks(self, seed: u64) -> Day {
+  var rng = random.new(seed), walks = copy @walks
+  for high in 0..gates_per_airport * @airport_walks.size {
+    if high % gates_per_airport < flight_gates { continue }
+    for low in gates_per_airport * airport_of(high)..=high {
+      if rng.chance(0.1) { walks.push(random_walk(edit rng, low, high)) }
+    }
+  }
+
+  rng.shuffle(edit walks)
+  Day { ..self, walks }
+}
+
+fn random_walk(edit rng: Rng, low: Int, high: Int) -> Walk {
+  (from, to) = if rng.chance(0.5) { (low, high) } else { (high, low) }
+  Walk { from, to, minutes: rng.below(3) }
 }
 
 pub fn clock(minute: Int) -> Text {

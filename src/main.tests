@@ -377,8 +377,10 @@ fn check_answers(day: days.Day) {
   output = answer_for(day.arguments(), day.text())
   model.check_first_flights(day, output)
   recommended = model.recommended(day)
+  model.check_warnings(day, recommended, output)
   for service in model.first_choices(day) {
     with_card = answer_for("{day.arguments()} --first {service.name}", day.text())
+    model.check_warnings(day, service.name, with_card)
     model.check_card(day, service.name, with_card)
     model.check_arrivals(day, service.name, with_card)
     if service.name == recommended { expect output == with_card }
@@ -401,6 +403,23 @@ test "the odds and the cards match the slow models" (seed: u64) with scenarios {
 test "they match on a fixed run of days too" with scenarios {
   set_time_limit(120s)
   with_tool(() => for seed in 0..400 { check_day(days.random_day(u64(seed))) })
+}
+
+fn answer_without_warnings(day: days.Day) -> Text {
+  output = answer_for(day.arguments(), day.text())
+  output.lines().filter(line => not line.starts_with("Check the walks:")).join("\n")
+}
+
+test "stray walks get just the model's warnings, and change nothing else" with scenarios {
+  set_time_limit(120s)
+  with_tool(
+    () => for seed in 0..300 {
+      day = days.random_day(u64(seed))
+      with_strays = day.with_stray_walks(u64(seed))
+      check_answers(with_strays)
+      expect answer_without_warnings(with_strays) == answer_without_warnings(day)
+    }
+  )
 }
 
 // Whatever a missing walk's length may be, an answer that's given without it has to be right.

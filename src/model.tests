@@ -209,6 +209,41 @@ pub fn check_card(day: Day, first: Str, output: Str) {
   expect table_lines(output, "Fallback card for {first}\n", 2) == day.card_lines(first)
 }
 
+// Returns the two ends of the walk to a flight, and of every walk that the advice may then lead to.
+fn Day.walks_taken(self, gate: Int, service: Service) -> List<(Int, Int)> {
+  var taken: List<(Int, Int)> = [(gate, service.from)]
+  for case in service.cases {
+    (left_at, minute) = service.ending(case)
+    if @advice(left_at, minute) is some(next) { taken += @walks_taken(left_at, next.service) }
+  }
+
+  taken
+}
+
+fn Day.has_line(self, from: Int, to: Int) -> Bool {
+  @walks.any(walk => [(from, to), (to, from)].has((walk.from, walk.to)))
+}
+
+fn Day.warnings(self, first: Str) -> List<Text> {
+  general =
+    @walks_taken(0, @service(first)).filter(((from, to)) => from != to and not @has_line(from, to))
+  Set.of(@walks.flat_map(walk => [walk.from, walk.to]))
+    .keys()
+    .filter(
+      gate => gate != 0 and @services.all(service => service.from != gate and service.to != gate)
+    )
+    .filter(gate => general.any(((from, to)) => @has_line(gate, from) or @has_line(gate, to)))
+    .sorted_by(gate => (airport_name(gate), days.short_name(gate)))
+    .map(gate => "Check the walks: no flight uses {gate_name(gate)}")
+}
+
+// After the route and any "Left out" line, the heading has just the warnings for the printed card.
+pub fn check_warnings(day: Day, first: Text?, output: Str) {
+  above = if day.services.any(service => service.closes > day.last_boarding) { 2 } else { 1 }
+  expected: List<Text> = if first is some(name) { day.warnings(name) } else { [] }
+  expect table_lines(output, "From", above) == expected
+}
+
 // Reads the printed card. It maps a flight and its landing time, or "cancelled", to the flight to
 // take next, or none.
 fn read_card(output: Str) -> Map<(Text, Text), Text?> {
