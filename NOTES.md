@@ -1,7 +1,6 @@
 # Notes
 
 ## Open questions about the spec
-- **Should a walk to a gate that no flight uses be refused?** Taken as no, so that one list of walks serves every day. But a mistyped gate then goes unnoticed: `walk ORD/B02 ORD/C7 40` leaves B2 with the airport's walk, which may be too short.
 - **Should a forgotten `+1` be guessed?** Taken as no. A flight written as `00:15 00:30 … 01:50` left this morning, and is dropped without a word. `--at 00:30` is this morning too, so flights that left last evening are offered. A warning would also fire on real morning flights.
 
 ## Rules that must always hold
@@ -11,6 +10,8 @@
 4. No other flight that I could catch tonight gives me a better chance of being on time, and I'm not told to give up while one could still get me there.
 5. The odds that I'm quoted are the odds that I get by following the card.
 6. I'm never shown 100% for something that might not happen, or 0% for something that might.
+7. If my card relies on an airport's general walk, I'm told of every unused gate that has a walk to either end of it, and of no other.
+8. A warning never changes my odds or my advice.
 
 ## Other rules
 - All times are on one clock, whatever the time zone.

@@ -52,6 +52,28 @@ overnight", 2 for a mistake in the timetable or the options, and 3 if the output
 - Walks aren't chained, so a short cut needs a line of its own. If DESK to A1 takes 2 minutes and A1
   to A2 takes 3, DESK to A2 still takes the airport's walk until you add `walk BOS/DESK BOS/A2 5`.
 
+### A mistyped gate
+`walk ORD/B02 ORD/C7 40`, typed for B2, leaves B2 with the airport's general walk, as in `walk ORD 10`,
+which may be too short. One list of walks serves every day, so the line isn't refused, and the gate
+isn't guessed. The heading ends with a warning, and the odds, the advice and the exit code stand:
+
+    Check the walks: no flight uses ORD/B02
+
+- A gate is unused if it isn't the `--from` gate, and no flight in the timetable leaves from it or
+  lands at it, even one that has gone, is cancelled or is tomorrow's.
+- The walks that count are the one from `--from` to the printed card's first flight, and those on the
+  card. Where one takes the general walk's minutes, each unused gate that a walk line joins to either
+  of its ends gets a line, even if it's a real gate that's idle today.
+- The lines are ordered by airport and then by gate, character by character, so B10 is before B9.
+
+These slips still get no warning:
+- A wrong gate that some flight uses, or that's the `--from` gate.
+- A walk line with both gates wrong, with the wrong minutes, or left out.
+- A gate that's mistyped on a flight's line, if another flight uses the right one.
+- A slip that isn't beside one of the printed card's general walks. It may still skew another first
+  flight's odds, or hide a connection where the general walk is too long. With no card, there's no
+  warning at all.
+
 ## What's proved
 The proofs start from the timetable and the options once they've been read, and stop at the values
 that src/report.stet puts into words. They hold for every answer that's worked out, and don't say
@@ -82,6 +104,7 @@ that there will be one. The numbers are those of the rules in NOTES.md.
 - Reading the timetable and the options, telling which spellings are the same name, and finding the
   flight that `--first` names.
 - That good input gets an answer, and that bad input is refused with the right message.
+- Which gates get a warning, and that a warning changes nothing else.
 - The order of the first flights, and the tie-breaks after the overnight chance.
 - The order of the card after its first flight, and that it has no flight that can't be needed.
 - The printed text: the heading, the "Book" line, which value goes in which cell, the "By then"

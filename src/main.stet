@@ -10,6 +10,7 @@ import ./parse { BadLine }
 import ./plan { Plan, Trip }
 import ./report { Digits }
 import ./timetable { Flight, Gate, MissingWalk, Timetable, Whereabouts, standard_spelling }
+import ./unused_gates
 
 // Works out a passenger's odds of arriving tonight, and recommends a first flight.
 data Options {
@@ -139,14 +140,13 @@ fn answer(options: Options, text: Str) -> Text {
   digits: Digits = if options.exact { :exact } else { :rounded }
   offers = plan.first_flights()
 
-  var sections: List<Text> = [
-    report.heading(plan.trip, schedule.flights),
-    report.recommendation(plan, digits),
-  ]
+  var heading = report.heading(plan.trip, schedule.flights)
+  var sections: List<Text> = [report.recommendation(plan, digits)]
   if not offers.is_empty() { sections.push(report.first_flights(offers, digits)) }
   if booked_flight(plan, options.first) is some(first) {
     card = Card.new(plan, first)
     sections.push(report.fallback_card(plan, card, digits))
+    heading.add(report.walk_warnings(unused_gates.to_check(schedule, options.from, card)))
 
     arrivals = Arrivals.of(card)
     prove every offer in plan.offers_at(first.from.airport) {
@@ -158,7 +158,7 @@ fn answer(options: Options, text: Str) -> Text {
     sections.push(report.arrival_times(plan.trip, first, arrivals, digits))
   }
 
-  sections.join("\n")
+  "{heading}\n{sections.join("\n")}"
 }
 
 fn refuse(message: Str) -> u8 { io.report(2, "odds: {system.unquoted_line(message)}") }

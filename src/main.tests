@@ -367,6 +367,44 @@ test "only the printed card's general walks get a warning" with scenarios {
   })
 }
 
+// Returns the gates that are named, on a trip to Z.
+fn warned_gates(options: Str, timetable_text: Str) -> Text {
+  output = answer_for("- --at 09:00 --to Z --by 13:00 {options}", timetable_text)
+  output.lines().filter_map(line => line.strip_prefix("Check the walks: no flight uses ")).join(" ")
+}
+
+test "there's no warning without a card, or for staying at one gate" with scenarios {
+  flights = """
+    flight DEAD A/1 09:45 10:00 H/1 11:00 +0=100%
+    walk A/DESK A/01 40
+    walk A/1 A/7 40
+    walk A 10
+    walk Z 10
+    """
+  with_tool(() => {
+    expect warned_gates("--from A/DESK", flights) == ""
+    expect warned_gates("--from A/DESK --first DEAD", flights) == "A/01 A/7"
+    expect warned_gates("--from A/1 --first DEAD", flights) == ""
+  })
+}
+
+// As whole texts, H-2/1 would come before H/9.
+test "warnings are ordered by airport, and only then by gate" with scenarios {
+  flights = """
+    flight IN  H-2/5 09:45 10:00 H/1 11:00 +0=100%
+    flight OUT H/2   11:20 11:35 Z/1 13:00 +0=100%
+    walk H-2/DESK H-2/1 5
+    walk H/1 H/É 5
+    walk H/1 H/z 5
+    walk H/2 H/9 5
+    walk H-2 10
+    walk H 10
+    """
+  with_tool(() => {
+    expect warned_gates("--from H-2/DESK", flights) == "H/9 H/Z H/É H-2/1"
+  })
+}
+
 fn answer_for(arguments: Str, timetable_text: Str) -> Text {
   result = run_command(arguments, input: timetable_text)
   expect result.exit_code == 0

@@ -8,7 +8,7 @@ import ./chance { Chance }
 import ./clock { Time }
 import ./odds
 import ./plan { Advice, Plan, Trip }
-import ./timetable { Flight, Whereabouts }
+import ./timetable { Flight, Gate, Whereabouts }
 
 pub type Digits = rounded | exact
 
@@ -26,6 +26,11 @@ pub fn heading(trip: Trip, flights: [Flight]) -> Text {
   if count == 0 { return route }
   left_out = count.with_noun("flight", "flights")
   "{route}Left out as tomorrow's: {left_out} closing after {trip.last_boarding}\n"
+}
+
+// These lines end the heading.
+pub fn walk_warnings(unused: [Gate]) -> Text {
+  unused.map(gate => "Check the walks: no flight uses {gate}\n").join("")
 }
 
 pub fn recommendation(plan: Plan, digits: Digits) -> Text {

@@ -101,6 +101,11 @@ pub fn Walks.minutes(self, from: Gate, to: Gate) -> Minutes? {
   if from == to { 0 } else { @by_airport.get(from.airport) }
 }
 
+// Whether only the airport's general walk can say how long this one takes.
+pub fn Walks.is_general(self, from: Gate, to: Gate) -> Bool {
+  from != to and not @between.has((from, to)) and not @between.has((to, from))
+}
+
 // Whether a passenger is at the flight's airport, and would reach its gate before that closes.
 pub spec fn has_time(walks: Walks, here: Whereabouts, flight: Flight) -> Bool {
   here.gate.airport == flight.from.airport
