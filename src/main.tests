@@ -405,6 +405,75 @@ test "warnings are ordered by airport, and only then by gate" with scenarios {
   })
 }
 
+fn day_refusal(place: Str, time: Str) -> CommandResult {
+  refusal(
+    "{place}: {time} needs its day: write {time}+0 for this morning, or {time}+1 for after midnight"
+  )
+}
+
+test "a gate that closes in the small hours has to say its day" with scenarios {
+  red_eye = "flight A BOS/A1 00:15 00:30 SEA/B2 01:50 +0=100%"
+  at_three = """
+    flight G BOS/A1 19:15 19:30 SEA/B2 21:50 +0=100%
+    flight A BOS/A1 03:00 03:15 SEA/B2 05:00 +0=100%
+    """
+  with_tool(() => {
+    expect run_command("- --from BOS/A1 --at 22:00 --to SEA --by 02:00+1", input: red_eye)
+      == day_refusal("line 1", "00:15")
+    trip = "- --from BOS/A1 --at 19:00 --to SEA --by 23:00 --last-boarding 22:00"
+    expect run_command(trip, input: at_three) == day_refusal("line 2", "03:00")
+  })
+}
+
+test "a start in the small hours has to say its day" with scenarios {
+  flights = """
+    flight A BOS/A1 00:15+1 00:30+1 SEA/B2 01:50+1 +0=100%
+    flight G BOS/A1 19:15 19:30 SEA/B2 21:50 +0=100%
+    """
+  trip = "- --from BOS/A1 --at 00:10 --to SEA --by 02:00+1"
+  option = each("", "--last-boarding 00:05", "--last-boarding 09:00+1")
+  with_tool(() => {
+    expect run_command("{trip} {option}", input: flights) == day_refusal("--at", "00:10")
+  })
+}
+
+test "+0 is this morning, and is never printed" with scenarios {
+  flights = """
+    flight A BOS/A1 00:15+0 00:30 SEA/B2 01:50 +0=80% cancelled=20%
+    flight B BOS/A1 03:00+0 03:15 SEA/B2 04:35 +0=50% cancelled=50%
+    flight C BOS/A1 03:01 03:20 SEA/B2 04:40 +0=100%
+    """
+  expected = """
+    From BOS/A1 at 00:00 to SEA by 02:00
+
+    Book A: on time 80.00%, overnight 0.00%.
+
+    First flight  Gate  Closes  Departs  To   Due    On time     Late  Overnight
+    A             A1    00:15   00:30    SEA  01:50   80.00%   20.00%      0.00%
+    B             A1    03:00   03:15    SEA  04:35    0.00%  100.00%      0.00%
+    C             A1    03:01   03:20    SEA  04:40    0.00%  100.00%      0.00%
+
+    Fallback card for A
+    Flight  If it            Chance  Then            Gate    Closes   Walk  On time  Overnight
+    A       lands SEA 01:50     80%  arrive on time
+            is cancelled        20%  take B          BOS/A1  03:00   0 min    0.00%      0.00%
+    B       lands SEA 04:35     50%  arrive late
+            is cancelled        50%  take C          BOS/A1  03:01   0 min    0.00%      0.00%
+    C       lands SEA 04:40    100%  arrive late
+
+    Arrivals with A
+    Time       Chance  By then
+    01:50      80.00%   80.00%  on time
+    04:35      10.00%   90.00%  late
+    04:40      10.00%  100.00%  late
+    overnight   0.00%
+
+    """
+  with_tool(() => {
+    expect answer_for("- --from BOS/A1 --at 00:00+0 --to SEA --by 02:00", flights) == expected
+  })
+}
+
 fn answer_for(arguments: Str, timetable_text: Str) -> Text {
   result = run_command(arguments, input: timetable_text)
   expect result.exit_code == 0
