@@ -1,7 +1,7 @@
 # Notes
 
 ## Open questions about the spec
-- **Should a forgotten `+1` be guessed?** Taken as no. A flight written as `00:15 00:30 … 01:50` left this morning, and is dropped without a word. `--at 00:30` is this morning too, so flights that left last evening are offered. A warning would also fire on real morning flights.
+None.
 
 ## Rules that must always hold
 1. I'm never sent to a flight unless I can walk to its gate before it closes.
@@ -12,6 +12,7 @@
 6. I'm never shown 100% for something that might not happen, or 0% for something that might.
 7. If my card relies on an airport's general walk, I'm told of every unused gate that has a walk to either end of it, and of no other.
 8. A warning never changes my odds or my advice.
+9. The day of a closing time or a start from 00:00 to 03:00 is never guessed.
 
 ## Other rules
 - All times are on one clock, whatever the time zone.

@@ -44,7 +44,6 @@ overnight", 2 for a mistake in the timetable or the options, and 3 if the output
     walk ORD 20              # between any other two gates at ORD
 
 - Write all times on one clock, whatever the time zone. After midnight, add `+1`, as in `00:15+1`.
-  Without it, `00:15` is this morning, both here and in the options.
 - A delay is in minutes after the due time, and ends when the passenger is off the plane.
 - A flight's chances have up to four decimal places, and total 100% with its cancellation.
 - A passenger has to reach a gate at least a minute before it closes. If a walk is needed and isn't
@@ -73,6 +72,19 @@ These slips still get no warning:
 - A slip that isn't beside one of the printed card's general walks. It may still skew another first
   flight's odds, or hide a connection where the general walk is too long. With no card, there's no
   warning at all.
+
+### A forgotten `+1`
+A gate's closing time or an `--at` from 00:00 to 03:00, both included, has to say its day: `+0` for
+this morning, `+1` for after midnight, and so on. Without one it's refused with exit code 2, whatever
+`--last-boarding` is:
+
+    odds: line 1: 00:15 needs its day: write 00:15+0 for this morning, or 00:15+1 for after midnight
+
+Any other time without a day is today's, and an answer never prints `+0`. These slips still get by:
+- A forgotten `+1` after 03:00. A flight written as `03:15 03:30 SEA/B2 05:00` left this morning, and
+  is dropped without a word. `--at 03:15` offers flights that left last evening.
+- The wrong day, such as `+0` for `+1`.
+- A forgotten `+1` on any other time, if the times are still in order, as in `--at 08:00 --by 09:00`.
 
 ## What's proved
 The proofs start from the timetable and the options once they've been read, and stop at the values

@@ -1,6 +1,8 @@
 // Times and lengths of time, in whole minutes.
 
 const minutes_per_day = 24 * 60
+const small_hours_end = 3 * 60
+const not_a_time = "must be a time such as 18:30, or 00:15+1 after midnight"
 
 // The range is only there to keep sums from overflowing. It spans thousands of years.
 pub type Minutes = Int where 0 <= it <= u32.max_value()
@@ -25,7 +27,7 @@ pub Time is Shown {
 }
 
 pub Time is FromText {
-  misfit = "must be a time such as 18:30, or 00:15+1 after midnight"
+  misfit = not_a_time
 
   fn read(text: Str) -> Time? {
     (of_day, days_text) = text.cut('+')
@@ -37,5 +39,35 @@ pub Time is FromText {
     minute = try parse_minutes(minute_text)
     if hour >= 24 or minute >= 60 { return none }
     Time { minutes: try Minutes.of(days * minutes_per_day + hour * 60 + minute) }
+  }
+}
+
+// A gate's closing time or a passenger's start, as it was typed. These decide which flights have
+// gone, so a forgotten +1 would quietly change the answer.
+pub type TypedTime { pub readonly time: Time, pub readonly says_day: Bool }
+
+pub data MissingDay { time: Time }
+
+// Fails if it could as well be this morning as after midnight.
+pub fn TypedTime.resolve(self) -> Time {
+  if not @says_day and @time.minutes <= small_hours_end { fail MissingDay { time: @time } }
+  @time
+}
+
+pub fn MissingDay.message(self) -> Text {
+  "{@time} needs its day: write {@time}+0 for this morning, or {@time}+1 for after midnight"
+}
+
+pub TypedTime is Shown {
+  fn text(self) -> Text {
+    if @says_day and @time.minutes < minutes_per_day { "{@time}+0" } else { "{@time}" }
+  }
+}
+
+pub TypedTime is FromText {
+  misfit = not_a_time
+
+  fn read(text: Str) -> TypedTime? {
+    TypedTime { time: try Time.read(text), says_day: text.has('+') }
   }
 }

@@ -5,7 +5,7 @@ import system
 import ./arrivals { Arrivals, arrivals_match_quote }
 import ./board { Offer }
 import ./card { Card }
-import ./clock { Time }
+import ./clock { MissingDay, Time, TypedTime }
 import ./parse { BadLine }
 import ./plan { Plan, Trip }
 import ./report { Digits }
@@ -16,7 +16,7 @@ import ./unused_gates
 data Options {
   timetable: cli.FileOrDash,
   from: Gate,  // where the passenger is, such as BOS/A1
-  at: Time,  // when they can set off from there, such as 15:30
+  at: TypedTime,  // when they can set off from there, such as 15:30 or 00:10+1
   to: Text,  // the airport that they're going to
   by: Time,  // their deadline, such as 23:00 or 01:30+1
   last_boarding: Time = Time { minutes: 27 * 60 },  // a gate that closes later is tomorrow's
@@ -38,6 +38,7 @@ Options is cli.Cli {
 data BadTrip { message: Text }
 
 fn trip_from(options: Options, schedule: Timetable) -> Trip {
+  start = options.at.resolve()
   destination = standard_spelling(options.to)
   if not schedule.has_gate(options.from) {
     fail BadTrip { message: "--from: the timetable has no flight or walk at {options.from}" }
@@ -51,11 +52,11 @@ fn trip_from(options: Options, schedule: Timetable) -> Trip {
     fail BadTrip { message: "the passenger is already at {destination}" }
   }
 
-  if options.by.minutes < options.at.minutes { fail before_start("--by") }
-  if options.last_boarding.minutes < options.at.minutes { fail before_start("--last-boarding") }
+  if options.by.minutes < start.minutes { fail before_start("--by") }
+  if options.last_boarding.minutes < start.minutes { fail before_start("--last-boarding") }
 
   Trip {
-    start: Whereabouts { gate: options.from, time: options.at },
+    start: Whereabouts { gate: options.from, time: start },
     destination,
     deadline: options.by,
     last_boarding: options.last_boarding,
@@ -97,7 +98,7 @@ fn answer(options: Options, text: Str) -> Text {
   claim before Plan.new(schedule, trip) {
     last parse.parse_timetable returned parsed
       and identical(schedule, parsed)
-      and (trip.start.gate, trip.start.time) == (options.from, options.at)
+      and (trip.start.gate, trip.start.time) == (options.from, options.at.time)
       and (trip.deadline, trip.last_boarding) == (options.by, options.last_boarding)
       and trip.destination == standard_spelling(options.to)
   }
@@ -171,6 +172,7 @@ fn main() -> u8 {
     return refuse(match e {
       BadLine(bad) => "line {bad.line_number}: {bad.message}"
       BadTrip(bad) => bad.message
+      MissingDay(start) => "--at: {start.message()}"
       MissingWalk(walk) => "the timetable needs a line \"walk {walk.from} {walk.to} MINUTES\""
         + " or \"walk {walk.from.airport} MINUTES\""
     })

@@ -2,7 +2,7 @@
 import big { Nat }
 import unicode
 import ./chance { Chance, certain }
-import ./clock { Time }
+import ./clock { Time, TypedTime }
 import ./timetable { Fate, Flight, Gate, Outcome, Timetable, Walks }
 
 pub data BadLine { line_number: Int, message: Text }
@@ -12,6 +12,7 @@ data Mistake { message: Text }
 
 const flight_form = "flight NAME AIRPORT/GATE CLOSES DEPARTS AIRPORT/GATE DUE OUTCOME..."
 const walk_forms = "walk AIRPORT/GATE AIRPORT/GATE MINUTES, or walk AIRPORT MINUTES"
+const time_form = "a time such as 18:30, or 00:15+1 after midnight"
 
 pub fn parse_timetable(text: Str) -> Timetable {
   claim if succeeds { timetable.has_unique_names(result.flights) }
@@ -78,7 +79,7 @@ fn parse_flight(words: [Str]) -> Flight {
   [name_text, from_text, closes_text, departs_text, to_text, due_text, _, ..] =
     words else fail expected(flight_form)
   name = timetable.parse_name(name_text) else fail is_not(name_text, "a flight's name")
-  (from, closes, departs) = (gate(from_text), time(closes_text), time(departs_text))
+  (from, closes, departs) = (gate(from_text), closing_time(closes_text), time(departs_text))
   (to, due) = (gate(to_text), time(due_text))
   if from.airport == to.airport {
     fail Mistake { message: "it lands at the airport that it leaves" }
@@ -139,8 +140,11 @@ fn gate(text: Str) -> Gate {
   Gate.read(text) else fail is_not(text, "an airport and a gate, such as ORD/B2")
 }
 
-fn time(text: Str) -> Time {
-  Time.read(text) else fail is_not(text, "a time such as 18:30, or 00:15+1 after midnight")
+fn time(text: Str) -> Time { Time.read(text) else fail is_not(text, time_form) }
+
+fn closing_time(text: Str) -> Time {
+  typed = TypedTime.read(text) else fail is_not(text, time_form)
+  typed.resolve() catch missing { fail Mistake { message: missing.message() } }
 }
 
 fn walk_length(text: Str) -> clock.Minutes {
