@@ -111,23 +111,30 @@ that there will be one. The numbers are those of the rules in NOTES.md.
      it. Those chances add up to the booked flight's odds.
 6. **No false promises.** A chance is rounded to "0.00%" only if it's impossible, and to "100.00%"
    only if it's certain.
+7. **The right gates get a warning.** For each printed card, they're just the unused gates that a walk
+   line joins to either end of one of its general walks, each once. With no card, there are none.
+8. **A warning leaves the plan alone.** With or without one, all of the above holds for the timetable
+   as it was read.
+9. **The start's day is never guessed.** A start from 00:00 to 03:00 that doesn't say its day gets no
+   answer. For a closing time, that's only tested.
 
 ## What's only tested
-- Reading the timetable and the options, telling which spellings are the same name, and finding the
-  flight that `--first` names.
+- Reading the timetable and the options, telling whether a time says its day and which spellings are
+  the same name, and finding the flight that `--first` names.
 - That good input gets an answer, and that bad input is refused with the right message.
-- Which gates get a warning, and that a warning changes nothing else.
+- The order of the warnings, and that the rest of the answer is word for word the same without them.
 - The order of the first flights, and the tie-breaks after the overnight chance.
 - The order of the card after its first flight, and that it has no flight that can't be needed.
 - The printed text: the heading, the "Book" line, which value goes in which cell, the "By then"
   totals, the digits of `--exact`, and that rounding goes to the nearest.
 
 Besides examples, two slow models check the command on generated days. One tries every choice, and
-says what the recommendation, the first flights and the card have to be, cell by cell. The other
-follows the printed card through every way that the day could go, and says what the arrivals have to
-be. Both check exact and rounded figures. A day has up to ten flights, and may have early landings,
-ties, times after midnight, chances as fine as 0.0001%, and walks for a whole airport or within one
-gate. A script runs 30,000 flights, and a chain of 1,439 fallbacks.
+says what the recommendation, the first flights, the card and its warnings have to be, cell by cell.
+The other follows the printed card through every way that the day could go, and says what the
+arrivals have to be. Both check exact and rounded figures. A day has up to ten flights, and may have
+early landings, ties, times after midnight, chances as fine as 0.0001%, and walks for a whole
+airport, within one gate or to gates that no flight uses. Every minute of the day is tried as a
+start and as a closing time. A script runs 30,000 flights, and a chain of 1,439 fallbacks.
 
 ## What's checked at run time
 A flight's chances total 100%, and it doesn't land before its gate closes. The proofs rely on both,

@@ -50,6 +50,10 @@ pub data MissingDay { time: Time }
 
 // Fails if it could as well be this morning as after midnight.
 pub fn TypedTime.resolve(self) -> Time {
+  // **The day is never guessed** from 00:00 to 03:00, and no other time is refused or moved.
+  claim succeeds == (@says_day or @time.minutes > 3 * 60)
+  claim if succeeds { result == @time }
+
   if not @says_day and @time.minutes <= small_hours_end { fail MissingDay { time: @time } }
   @time
 }

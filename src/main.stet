@@ -103,6 +103,9 @@ fn answer(options: Options, text: Str) -> Text {
       and trip.destination == standard_spelling(options.to)
   }
 
+  // **The start's day is never guessed.**
+  claim if succeeds { options.at.says_day or options.at.time.minutes > 3 * 60 }
+
   // **The recommendation and the first flights that are printed** are that plan's.
   claim before report.recommendation(plan, _) {
     last Plan.new returned made and identical(plan, made)
@@ -123,6 +126,19 @@ fn answer(options: Options, text: Str) -> Text {
       and card.follows(plan)
       and last booked_flight returned some(first)
       and card.legs[0].flight == first
+  }
+
+  // **The warnings that are printed** are that card's, and every card gets its own.
+  claim if succeeds {
+    report.walk_warnings.calls.size == report.fallback_card.calls.size
+  }
+
+  claim before report.walk_warnings(gates) {
+    last parse.parse_timetable returned parsed and any report.fallback_card(_, card, _) returned _ {
+      every gate: Gate {
+        gates.has(gate) == unused_gates.needs_check(parsed, options.from, card, gate)
+      }
+    }
   }
 
   // **The arrivals that are printed** are that card's, and add up to its first flight's odds.

@@ -103,6 +103,8 @@ pub fn Walks.minutes(self, from: Gate, to: Gate) -> Minutes? {
 
 // Whether only the airport's general walk can say how long this one takes.
 pub fn Walks.is_general(self, from: Gate, to: Gate) -> Bool {
+  claim result == (stated_walk(Walks { between: @between }, from, to) is none)
+
   from != to and not @between.has((from, to)) and not @between.has((to, from))
 }
 
