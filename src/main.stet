@@ -133,6 +133,7 @@ fn answer(options: Options, text: Str) -> Text {
     report.walk_warnings.calls.size == report.fallback_card.calls.size
   }
 
+  claim before report.walk_warnings(gates) { gates.all_distinct(gate => gate) }
   claim before report.walk_warnings(gates) {
     last parse.parse_timetable returned parsed and any report.fallback_card(_, card, _) returned _ {
       every gate: Gate {
