@@ -10,9 +10,12 @@ None.
 4. No other flight that I could catch tonight gives me a better chance of being on time, and I'm not told to give up while one could still get me there.
 5. The odds that I'm quoted are the odds that I get by following the card.
 6. I'm never shown 100% for something that might not happen, or 0% for something that might.
-7. If my card relies on an airport's general walk, I'm told of every unused gate that has a walk to either end of it, and of no other.
+7. If my card or handout relies on an airport's general walk, I'm told of every unused gate that has a walk to either end of it, and of no other.
 8. A warning never changes my odds or my advice.
 9. The day of a closing time or a start from 00:00 to 03:00 is never guessed.
+10. At whatever minute I'm off a plane on my handout, from its earliest listed landing on, exactly one row fits, and it gives the best advice for that gate and minute.
+11. Even at a row's last minute, I can reach its gate before that closes, and the handout goes on to cover that flight.
+12. Wherever the card has a row, the handout gives the same advice and odds.
 
 ## Other rules
 - All times are on one clock, whatever the time zone.
@@ -33,3 +36,5 @@ None.
 - A line, and any comment on it, ends at any of Unicode's line breaks, even a CR by itself.
 - A starting gate or a destination that the timetable never names is refused as a likely typing mistake. So is a deadline or a last boarding that's before the start.
 - A flight may land early, but not before it departs. An outcome with a chance of 0% is ignored.
+- A handout's "Take" line gives just the flight and its odds, even if it can't meet the deadline or `--first` names a dead end.
+- The clock ends at 04:15+2982616. With that very deadline no landing can be late, so a handout has no `arrive late` row.
