@@ -5,7 +5,7 @@ import ./chance { certain }
 import ./clock { Time }
 import ./odds { Ending }
 import ./plan { Advice, Plan, Trip, average_at_any_depth }
-import ./timetable { Flight, Outcome, Walks, stated_walk }
+import ./timetable { Flight, Gate, Outcome, Walk, Walks, stated_walk }
 
 part proofs/card
 
@@ -117,6 +117,26 @@ pub fn Card.new(plan: Plan, first: Flight) -> Card {
 }
 
 pub fn Card.first(self) -> read Flight { @legs[0].flight }
+
+// Returns the walk to the first flight, and one for each row that advises a flight.
+pub fn Card.walks(self, start: Gate) -> List<Walk> {
+  claim every walk: Walk {
+    result.has(walk)
+      == (walk == Walk { from: start, to: @legs[0].flight.from } or any leg in @legs {
+        any row in leg.rows {
+          row.advice is :go_to(next)
+            and walk
+              == Walk { from: leg.flight.leaves(row.outcome.fate).gate, to: next.flight.from }
+        }
+      })
+  }
+
+  onward = @legs.flat_map(leg => {
+    leg.rows.filter_map(row => row.advice.walk_after(leg.flight, row.outcome.fate))
+  })
+
+  [Walk { from: start, to: @first().from }] + onward
+}
 
 // Something that a passenger may want to know the chance of.
 pub spec type Event = arrives_at(Time) | ends(Trip, Ending)

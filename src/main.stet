@@ -137,7 +137,8 @@ fn answer(options: Options, text: Str) -> Text {
   claim before report.walk_warnings(gates) {
     last parse.parse_timetable returned parsed and any report.fallback_card(_, card, _) returned _ {
       every gate: Gate {
-        gates.has(gate) == unused_gates.needs_check(parsed, options.from, card, gate)
+        gates.has(gate)
+          == unused_gates.needs_check(parsed, options.from, card.walks(options.from), gate)
       }
     }
   }
@@ -164,7 +165,8 @@ fn answer(options: Options, text: Str) -> Text {
   if booked_flight(plan, options.first) is some(first) {
     card = Card.new(plan, first)
     sections.push(report.fallback_card(plan, card, digits))
-    heading.add(report.walk_warnings(unused_gates.to_check(schedule, options.from, card)))
+    unused = unused_gates.to_check(schedule, options.from, card.walks(options.from))
+    heading.add(report.walk_warnings(unused))
 
     arrivals = Arrivals.of(card)
     prove every offer in plan.offers_at(first.from.airport) {

@@ -5,7 +5,7 @@ import ./chance { certain }
 import ./clock { Time }
 import ./odds { Branch, Ending, Odds, average, can_arrive, is_no_worse }
 import ./timetable {
-  Flight, Outcome, Timetable, Walks, Whereabouts, has_time, has_unique_names, may_fly,
+  Fate, Flight, Outcome, Timetable, Walk, Walks, Whereabouts, has_time, has_unique_names, may_fly,
 }
 
 part strategy, proofs/plan, proofs/strategy
@@ -108,6 +108,12 @@ pub spec fn Plan.weighs_all(self, flights: [Flight]) -> Bool {
       @weighs(flight)
     }
   }
+}
+
+// Returns the walk to the advised flight, if there is one, from where this fate leaves a passenger.
+pub fn Advice.walk_after(self, flight: Flight, fate: Fate) -> Walk? {
+  :go_to(next) = self else return none
+  Walk { from: flight.leaves(fate).gate, to: next.flight.from }
 }
 
 pub fn Trip.is_tomorrow(self, flight: Flight) -> Bool {

@@ -25,6 +25,8 @@ pub data Flight {
 // All that a passenger knows when choosing a flight.
 pub data Whereabouts { gate: Gate, time: Time }
 
+pub data Walk { from: Gate, to: Gate }
+
 pub data Walks {
   between: Map<(Gate, Gate), Minutes> = Map(),
   by_airport: Map<Text, Minutes> = Map(),  // for any two gates that `between` leaves out

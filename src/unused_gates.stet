@@ -1,15 +1,14 @@
 // Finds the gates that may have been mistyped in a walk. A slip there leaves the real gate with its
 // airport's general walk, which may be too short.
-import ./card { Card, Row }
-import ./timetable { Flight, Gate, Timetable, Walks }
+import ./timetable { Flight, Gate, Timetable, Walk, Walks }
 
-// Whether a gate is unused, and a walk line joins it to an end of one of the card's general walks.
-pub spec fn needs_check(schedule: Timetable, start: Gate, card: Card, gate: Gate) -> Bool {
+// Whether a gate is unused, and a walk line joins it to an end of a general walk that's taken.
+pub spec fn needs_check(schedule: Timetable, start: Gate, taken: [Walk], gate: Gate) -> Bool {
   gate != start
     and is_idle(schedule.flights, gate)
     and any (one, other), _ in schedule.walks.between {
-      (gate == one and ends_general_walk(schedule.walks, start, card, other))
-        or (gate == other and ends_general_walk(schedule.walks, start, card, one))
+      (gate == one and ends_general_walk(schedule.walks, taken, other))
+        or (gate == other and ends_general_walk(schedule.walks, taken, one))
     }
 }
 
@@ -17,30 +16,22 @@ spec fn is_idle(flights: [Flight], gate: Gate) -> Bool {
   every flight in flights { flight.from != gate and flight.to != gate }
 }
 
-// A card's walks are the one to its first flight, and one for each row that advises a flight.
-spec fn ends_general_walk(walks: Walks, start: Gate, card: Card, gate: Gate) -> Bool {
-  is_general_end(walks, start, card.legs[0].flight.from, gate)
-    or any leg in card.legs { ends_general_connection(walks, leg.flight, leg.rows, gate) }
-}
-
-spec fn ends_general_connection(walks: Walks, flight: Flight, rows: [Row], gate: Gate) -> Bool {
-  any row in rows {
-    row.advice is :go_to(next)
-      and is_general_end(walks, flight.leaves(row.outcome.fate).gate, next.flight.from, gate)
+spec fn ends_general_walk(walks: Walks, taken: [Walk], gate: Gate) -> Bool {
+  any walk in taken {
+    walks.is_general(walk.from, walk.to) and (gate == walk.from or gate == walk.to)
   }
 }
 
-spec fn is_general_end(walks: Walks, from: Gate, to: Gate, gate: Gate) -> Bool {
-  walks.is_general(from, to) and (gate == from or gate == to)
-}
-
 // Returns the gates to warn of, by airport and then by name.
-pub fn to_check(schedule: Timetable, start: Gate, card: Card) -> List<Gate> {
+pub fn to_check(schedule: Timetable, start: Gate, taken: [Walk]) -> List<Gate> {
   // **Each gate that needs checking is named once, and no other is.**
-  claim every gate: Gate { result.has(gate) == needs_check(schedule, start, card, gate) }
+  claim every gate: Gate {
+    result.has(gate) == needs_check(schedule, start, taken, gate)
+  }
+
   claim result.all_distinct(gate => gate)
 
-  var gates = joined_to(schedule.walks, general_walk_ends(schedule.walks, start, card))
+  var gates = joined_to(schedule.walks, general_walk_ends(schedule.walks, taken))
   gates.swap_remove(start)
   spec joined = gates
   for at, flight in schedule.flights {
@@ -55,33 +46,16 @@ pub fn to_check(schedule: Timetable, start: Gate, card: Card) -> List<Gate> {
   gates.keys().sorted_by(gate => (gate.airport[..], gate.name[..]))
 }
 
-fn general_walk_ends(walks: Walks, start: Gate, card: Card) -> Set<Gate> {
-  claim every gate: Gate {
-    result.has(gate) == ends_general_walk(walks, start, card, gate)
-  }
+fn general_walk_ends(walks: Walks, taken: [Walk]) -> Set<Gate> {
+  claim every gate: Gate { result.has(gate) == ends_general_walk(walks, taken, gate) }
 
   var ends = Set<Gate>()
-  if walks.is_general(start, card.first().from) { ends.extend([start, card.first().from]) }
-  for done, leg in card.legs {
+  for at, walk in taken {
     invariant every gate: Gate {
-      ends.has(gate)
-        == (is_general_end(walks, start, card.legs[0].flight.from, gate)
-          or any past in card.legs[..done] {
-            ends_general_connection(walks, past.flight, past.rows, gate)
-          })
+      ends.has(gate) == ends_general_walk(walks, taken[..at], gate)
     }
 
-    spec before = ends
-    for at, row in leg.rows {
-      invariant every gate: Gate {
-        ends.has(gate)
-          == (before.has(gate) or ends_general_connection(walks, leg.flight, leg.rows[..at], gate))
-      }
-
-      :go_to(next) = row.advice else continue
-      (from, to) = (leg.flight.leaves(row.outcome.fate).gate, next.flight.from)
-      if walks.is_general(from, to) { ends.extend([from, to]) }
-    }
+    if walks.is_general(walk.from, walk.to) { ends.extend([walk.from, walk.to]) }
   }
 
   ends
