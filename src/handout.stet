@@ -3,7 +3,7 @@ import ./board { Offer }
 import ./clock { Time }
 import ./odds
 import ./plan { Advice, Plan }
-import ./timetable { Fate, Flight, Walks, Whereabouts }
+import ./timetable { Fate, Flight, Gate, Walk, Walks, Whereabouts }
 
 // The minutes from `first` to `last`, both included. With no `last`, they never end.
 pub data Span { first: Time, last: Time? }
@@ -101,4 +101,15 @@ pub fn Handout.new(plan: Plan, first: Frozen<Offer>) -> Handout {
   // Each onward flight closes later than the one that leads to it, so `first` stays in front.
   legs.sort_by(leg => (leg.offer.flight.closes.minutes, leg.offer.flight.name[..]))
   Handout { legs }
+}
+
+pub fn Handout.first(self) -> read Frozen<Offer> { @legs[0].offer }
+
+// Returns the walk to the first flight, and one for each row that advises a flight.
+pub fn Handout.walks(self, start: Gate) -> List<Walk> {
+  onward = @legs.flat_map(leg => {
+    leg.rows.filter_map(row => row.advice.walk_after(leg.offer.flight, row.case.earliest()))
+  })
+
+  [Walk { from: start, to: @first().flight.from }] + onward
 }

@@ -6,10 +6,11 @@ import ./arrivals { Arrivals, arrivals_match_quote }
 import ./board { Offer }
 import ./card { Card }
 import ./clock { MissingDay, Time, TypedTime }
+import ./handout { Handout }
 import ./parse { BadLine }
 import ./plan { Plan, Trip }
 import ./report { Digits }
-import ./timetable { Flight, Gate, MissingWalk, Timetable, Whereabouts, standard_spelling }
+import ./timetable { Gate, MissingWalk, Timetable, Whereabouts, standard_spelling }
 import ./unused_gates
 
 // Works out a passenger's odds of arriving tonight, and recommends a first flight.
@@ -22,6 +23,7 @@ data Options {
   last_boarding: Time = Time { minutes: 27 * 60 },  // a gate that closes later is tomorrow's
   first: Text?,  // print the card for this first flight, in place of the best one
   exact: Bool,  // print every digit of each chance
+  handout: Bool,  // print just a sheet to take along, with advice for any landing time
 }
 
 Options is cli.Cli {
@@ -68,28 +70,25 @@ fn before_start(option: Str) -> BadTrip {
 }
 
 // Returns the flight that the card starts with, or none if there's nothing to book.
-fn booked_flight(plan: Plan, wanted: Text?) -> Flight? {
+fn booked_flight(plan: Plan, wanted: Text?) -> Frozen<Offer>? {
   claim if succeeds and result is some(first) {
-    plan.weighs(first) and timetable.has_time(plan.walks, plan.trip.start, first)
+    plan.offers_at(first.flight.from.airport).has(first)
+      and timetable.has_time(plan.walks, plan.trip.start, first.flight)
   }
 
   // Unless another is asked for, it's the advised one.
   claim if succeeds and wanted is none {
-    if plan.advice_for(plan.trip.start) is :go_to(best) {
-      result == best.flight
-    } else {
-      result is none
-    }
+    if plan.advice_for(plan.trip.start) is :go_to(best) { result == best } else { result is none }
   }
 
   if wanted is some(name) {
     offers = plan.first_flights()
     named = offers.first_where(offer => offer.flight.name == standard_spelling(name))
       else fail BadTrip { message: "--first: {name} isn't a first flight that can be caught" }
-    return named.flight
+    return named
   }
 
-  if plan.advise(plan.trip.start) is :go_to(best) { best.flight } else { none }
+  if plan.advise(plan.trip.start) is :go_to(best) { best } else { none }
 }
 
 fn answer(options: Options, text: Str) -> Text {
@@ -125,7 +124,7 @@ fn answer(options: Options, text: Str) -> Text {
       and identical(plan, made)
       and card.follows(plan)
       and last booked_flight returned some(first)
-      and card.legs[0].flight == first
+      and card.legs[0].flight == first.flight
   }
 
   // **The warnings that are printed** are that card's, and every card gets its own.
@@ -157,12 +156,20 @@ fn answer(options: Options, text: Str) -> Text {
   schedule = parse.parse_timetable(text)
   plan = Plan.new(schedule, trip_from(options, schedule))
   digits: Digits = if options.exact { :exact } else { :rounded }
-  offers = plan.first_flights()
+  offers = plan.first_flights()  // A walk that's missing here is asked for even with --handout.
+  booked = booked_flight(plan, options.first)
 
   var heading = report.heading(plan.trip, schedule.flights)
+  if options.handout and booked is some(booking) {
+    sheet = Handout.new(plan, booking)
+    unused = unused_gates.to_check(schedule, options.from, sheet.walks(options.from))
+    return "{heading}{report.walk_warnings(unused)}\n{report.handout_sheet(plan, sheet, digits)}"
+  }
+
   var sections: List<Text> = [report.recommendation(plan, digits)]
   if not offers.is_empty() { sections.push(report.first_flights(offers, digits)) }
-  if booked_flight(plan, options.first) is some(first) {
+  if booked is some(booking) {
+    first = booking.flight
     card = Card.new(plan, first)
     sections.push(report.fallback_card(plan, card, digits))
     unused = unused_gates.to_check(schedule, options.from, card.walks(options.from))

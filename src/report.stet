@@ -6,6 +6,7 @@ import ./board { Offer }
 import ./card { Card }
 import ./chance { Chance }
 import ./clock { Time }
+import ./handout { Handout, Span }
 import ./odds
 import ./plan { Advice, Plan, Trip }
 import ./timetable { Flight, Gate, Whereabouts }
@@ -93,23 +94,61 @@ pub fn fallback_card(plan: Plan, card: Card, digits: Digits) -> Text {
   "Fallback card for {card.first().name}\n{unicode.format_table(lines, alignments)}"
 }
 
+pub fn handout_sheet(plan: Plan, sheet: Handout, digits: Digits) -> Text {
+  var lines: List<List<Text>> = [
+    ["Flight", "If it", "Then", "Gate", "Closes", "Walk", "On time", "Overnight"],
+  ]
+  for leg in sheet.legs {
+    flight = leg.offer.flight
+    for at, row in leg.rows {
+      event = match row.case {
+        :lands(span) => "lands {flight.to.airport} {landing_times(span)}"
+        :cancelled => "is cancelled"
+      }
+
+      name = if at == 0 { flight.name } else { "" }
+      here = flight.leaves(row.case.earliest())
+      lines.push([name, event] + advice_cells(plan, here, row.advice, digits))
+    }
+  }
+
+  rows = unicode.format_table(lines, List.filled(5, Align.left) + List.filled(3, Align.right))
+  "{first_step(plan, sheet.first(), digits)}Landing times are when you're off the plane.\n\n{rows}"
+}
+
+fn first_step(plan: Plan, first: Offer, digits: Digits) -> Text {
+  flight = first.flight
+  walk = walk_length(plan, plan.trip.start.gate, flight)
+  on_time = digits.percent(first.odds.on_time_chance())
+  overnight = digits.percent(first.odds.stranded_chance())
+  "Take {flight.name} at {flight.from} (closes {flight.closes}, walk {walk}):"
+    + " on time {on_time}, overnight {overnight}.\n"
+}
+
+fn landing_times(span: Span) -> Text {
+  last = span.last else return "{span.first} or later"
+  if last == span.first { "{last}" } else { "{span.first} to {last}" }
+}
+
 fn advice_cells(plan: Plan, here: Whereabouts, advice: Advice, digits: Digits) -> List<Text> {
   match advice {
     :arrived(time) => ["arrive {punctuality(plan.trip, time)}"]
     :stay_overnight => ["stay overnight"]
-    :go_to(next) => {
-      walk = plan.walks.minutes(here.gate, next.flight.from)
-        else panic("a flight is only advised if the walk to it is known")
-      [
-        "take {next.flight.name}",
-        "{next.flight.from}",
-        "{next.flight.closes}",
-        "{walk} min",
-        digits.percent(next.odds.on_time_chance()),
-        digits.percent(next.odds.stranded_chance()),
-      ]
-    }
+    :go_to(next) => [
+      "take {next.flight.name}",
+      "{next.flight.from}",
+      "{next.flight.closes}",
+      walk_length(plan, here.gate, next.flight),
+      digits.percent(next.odds.on_time_chance()),
+      digits.percent(next.odds.stranded_chance()),
+    ]
   }
+}
+
+fn walk_length(plan: Plan, from: Gate, flight: Flight) -> Text {
+  minutes = plan.walks.minutes(from, flight.from)
+    else panic("a flight is only advised if the walk to it is known")
+  "{minutes} min"
 }
 
 fn punctuality(trip: Trip, arrival: Time) -> Str {
