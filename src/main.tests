@@ -771,22 +771,83 @@ fn check_missing_walk(day: days.Day, walk: days.Walk) {
       expect answer_for(day.arguments(), "{others}\nwalk {from} {to} {minutes}") == result.stdout
     }
   } else {
-    instead = "\"walk {days.airport_name(walk.from)} MINUTES\""
-    expect ["{from} {to}", "{to} {from}"].any(gates => {
-      result == refusal("the timetable needs a line \"walk {gates} MINUTES\" or {instead}")
-    })
+    expect asks_for(result, walk)
   }
+}
+
+fn asks_for(result: CommandResult, walk: days.Walk) -> Bool {
+  (from, to) = (days.gate_name(walk.from), days.gate_name(walk.to))
+  instead = "\"walk {days.airport_name(walk.from)} MINUTES\""
+  ["{from} {to}", "{to} {from}"].any(gates => {
+    result == refusal("the timetable needs a line \"walk {gates} MINUTES\" or {instead}")
+  })
+}
+
+// Returns the walks that would be unknown without their own lines. The one between gates 0 and 1
+// stays, since it may be all that names the starting gate.
+fn removable_walks(day: days.Day) -> List<days.Walk> {
+  day.walks
+    .filter(walk => walk.from != walk.to and max(walk.from, walk.to) > 1)
+    .filter(walk => day.airport_walks[days.airport_of(walk.from)] is none)
 }
 
 test "a walk that's left out is asked for, or else makes no difference" with scenarios {
   with_tool(
     () => for seed in 0..60 {
       day = days.random_day(u64(seed))
+      for walk in removable_walks(day) { check_missing_walk(day, walk) }
+    }
+  )
+}
 
-      // The walk between gates 0 and 1 stays, since it may be all that names the starting gate.
-      for walk in day.walks.filter(walk => walk.from != walk.to and max(walk.from, walk.to) > 1) {
-        if day.airport_walks[days.airport_of(walk.from)] is none { check_missing_walk(day, walk) }
-      }
+fn check_handouts(day: days.Day) {
+  arguments = "{day.arguments()} --handout"
+  output = answer_for(arguments, day.text())
+  recommended = model.recommended(day)
+  if recommended is none { expect output == answer_for(day.arguments(), day.text()) }
+  for service in model.first_choices(day) {
+    with_first = answer_for("{arguments} --first {service.name}", day.text())
+    model.check_handout(day, service, with_first)
+    if service.name == recommended { expect output == with_first }
+  }
+}
+
+fn check_handouts_for(seed: u64) {
+  day = days.random_day(seed)
+  check_handouts(day)
+  check_handouts(days.Day { ..day.with_stray_walks(seed), is_exact: false })
+}
+
+test "a handout matches the slow model at every minute" (seed: u64) with scenarios {
+  with_tool(() => check_handouts_for(seed))
+}
+
+test "handouts match on a fixed run of days too" with scenarios {
+  set_time_limit(120s)
+  with_tool(() => for seed in 0..400 { check_handouts_for(u64(seed)) })
+}
+
+// A row hangs on a missing walk if the handout would take that walk, were it no distance at all.
+fn check_handout_without(day: days.Day, walk: days.Walk) {
+  others = days.Day { ..day, walks: day.walks.filter(other => other != walk) }
+  shortest = days.Day { ..day, walks: others.walks + [days.Walk { ..walk, minutes: 0 }] }
+  with_card = run_command(day.arguments(), input: others.text())
+  result = run_command("{day.arguments()} --handout", input: others.text())
+  if with_card.exit_code != 0 {
+    expect result == with_card
+  } else if model.recommended(day) is some(first) and model.handout_takes(shortest, first, walk) {
+    expect asks_for(result, walk)
+  } else {
+    expect result == run_command("{day.arguments()} --handout", input: day.text())
+  }
+}
+
+test "a handout asks for just the walks that it or the card hangs on" with scenarios {
+  set_time_limit(120s)
+  with_tool(
+    () => for seed in 0..1000 {
+      day = days.random_day(u64(seed))
+      for walk in removable_walks(day) { check_handout_without(day, walk) }
     }
   )
 }

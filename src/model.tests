@@ -224,9 +224,8 @@ fn Day.has_line(self, from: Int, to: Int) -> Bool {
   @walks.any(walk => [(from, to), (to, from)].has((walk.from, walk.to)))
 }
 
-fn Day.warnings(self, first: Str) -> List<Text> {
-  general =
-    @walks_taken(0, @service(first)).filter(((from, to)) => from != to and not @has_line(from, to))
+fn Day.warnings(self, taken: [(Int, Int)]) -> List<Text> {
+  general = taken.filter(((from, to)) => from != to and not @has_line(from, to))
   Set.of(@walks.flat_map(walk => [walk.from, walk.to]))
     .keys()
     .filter(
@@ -237,11 +236,86 @@ fn Day.warnings(self, first: Str) -> List<Text> {
     .map(gate => "Check the walks: no flight uses {gate_name(gate)}")
 }
 
-// After the route and any "Left out" line, the heading has just the warnings for the printed card.
-pub fn check_warnings(day: Day, first: Text?, output: Str) {
+// After the route and any "Left out" line, the heading has just the warnings for these walks.
+fn check_heading(day: Day, taken: [(Int, Int)], output: Str) {
   above = if day.services.any(service => service.closes > day.last_boarding) { 2 } else { 1 }
-  expected: List<Text> = if first is some(name) { day.warnings(name) } else { [] }
-  expect table_lines(output, "From", above) == expected
+  expect table_lines(output, "From", above) == day.warnings(taken)
+}
+
+pub fn check_warnings(day: Day, first: Text?, output: Str) {
+  check_heading(day, first.map(name => day.walks_taken(0, day.service(name))) else [], output)
+}
+
+// Asks for the advice at every minute until all is over, and joins the neighbors that agree.
+fn Day.landing_lines(self, service: Service) -> List<Text> {
+  var lines = List<Text>()
+  (gate, minutes) = (service.to, @landing_minutes(service))
+  advice = minutes.map(minute => (minute, @advice_text(gate, minute, @advice(gate, minute))))
+  for run in advice.chunks_by(((_, text)) => text) {
+    ((first, text), (last, _)) = (run[0], run[run.size - 1])
+    until = if last == minutes.last() {
+      " or later"
+    } else if last > first {
+      " to {clock(last)}"
+    } else {
+      ""
+    }
+
+    lines.push("lands {airport_name(gate)} {clock(first)}{until} {text}")
+  }
+
+  lines
+}
+
+// A generated day's landings, deadline and last boarding are all within half an hour of its start.
+fn Day.landing_minutes(self, service: Service) -> List<Int> {
+  earliest = service.ending(service.cases[0]).1
+  List.filled_by(@start + 30 - earliest, later => earliest + later)
+}
+
+data Sheet { lines: List<Text> = [], taken: List<(Int, Int)> }
+
+fn Day.handout(self, first: Str) -> Sheet {
+  var sheet = Sheet { taken: [(0, @service(first).from)] }, needed: List<Text> = [first]
+  for service in @services.sorted_by(service => (service.closes, service.name[..])) {
+    if not needed.has(service.name) { continue }
+    var lines = @landing_lines(service)
+    var endings = @landing_minutes(service).map(minute => (service.to, minute))
+    if service.cases.any(case => case.delay is none) {
+      (gate, minute) = (service.from, service.closes)
+      lines.push("is cancelled {@advice_text(gate, minute, @advice(gate, minute))}")
+      endings.push((gate, minute))
+    }
+
+    for (gate, minute) in endings {
+      next = @advice(gate, minute) else continue
+      needed.push(next.service.name)
+      sheet.taken.push((gate, next.service.from))
+    }
+
+    lines[0] = "{service.name} {lines[0]}"
+    sheet.lines += lines
+  }
+
+  sheet
+}
+
+pub fn handout_takes(day: Day, first: Str, walk: days.Walk) -> Bool {
+  day.handout(first).taken.any(ends => [(walk.from, walk.to), (walk.to, walk.from)].has(ends))
+}
+
+pub fn check_handout(day: Day, first: Service, output: Str) {
+  sheet = day.handout(first.name)
+  check_heading(day, sheet.taken, output)
+  outlook = day.best_with(first)
+  expect table_lines(output, "Take", 0) == [
+    "Take {first.name} at {gate_name(first.from)} (closes {clock(first.closes)},"
+      + " walk {day.walk(0, first.from)} min): on time {day.percent(outlook.on_time)},"
+      + " overnight {day.percent(outlook.overnight())}.",
+    "Landing times are when you're off the plane.",
+  ]
+  expect table_lines(output, "Flight", 1) == sheet.lines
+  expect output.count("\n\n") == 2
 }
 
 // Reads the printed card. It maps a flight and its landing time, or "cancelled", to the flight to
