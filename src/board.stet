@@ -84,10 +84,17 @@ pub fn Board.best(self, walks: Walks, here: Whereabouts) -> Frozen<Offer>? {
     }
   }
 
-  for offer in @offers {
-    if offer.odds.is_hopeless() { return none }  // So are all that rank below it.
-    if walks.can_catch(here, offer.flight) { return offer }
+  @offers.get(@best_rank(walks, here, 0))
+}
+
+// Returns the position of that flight, or the board's size if there's none. The caller knows that
+// those before `start` are no use.
+pub fn Board.best_rank(self, walks: Walks, here: Whereabouts, start: Size) -> Size {
+  for rank in start..@offers.size {
+    offer = @offers[rank]
+    if offer.odds.is_hopeless() { break }  // So are all that rank below it.
+    if walks.can_catch(here, offer.flight) { return rank }
   }
 
-  none
+  @offers.size
 }

@@ -1,5 +1,5 @@
 // The handout: what to do at whatever minute each flight lands, and not just after a listed delay.
-import ./board { Offer }
+import ./board { Board, Offer }
 import ./clock { Time }
 import ./odds
 import ./plan { Advice, Plan }
@@ -17,6 +17,10 @@ pub data Leg { offer: Frozen<Offer>, rows: List<Row> }
 
 // The first leg is the booked flight, and the rest are in the order that their gates close.
 pub type Handout { pub readonly legs: List<Leg> }
+
+// Where on its airport's board the advice was found, for each gate and minute that began a row.
+// Flights that land at one gate share their later rows, so a busy board isn't searched for each.
+type Ranks = Map<Whereabouts, Size>
 
 pub fn Case.earliest(self) -> Fate {
   match self {
@@ -39,10 +43,17 @@ fn arrival_rows(earliest: Time, deadline: Time) -> List<Row> {
 
 // A flight that's been missed stays missed, so as the landing gets later, the advice only moves
 // down the ranking. One pass finds every row, however many minutes they span.
-fn connection_rows(ranked: [Frozen<Offer>], walks: Walks, earliest: Whereabouts) -> List<Row> {
-  var rows = List<Row>(), here = copy earliest
-  for offer in ranked {
-    if offer.odds.is_hopeless() or not walks.can_catch(here, offer.flight) { continue }
+fn connection_rows(
+  departures: Board,
+  walks: Walks,
+  earliest: Whereabouts,
+  edit ranks: Ranks,
+) -> List<Row> {
+  var rows = List<Row>(), here = copy earliest, rank: Size = 0
+  loop {
+    rank = ranks.get(here) else departures.best_rank(walks, here, rank)
+    ranks[here] = rank
+    offer = departures.offers.get(rank) else break
     walk = walks.minutes(here.gate, offer.flight.from)
       else panic("a flight can only be caught if the walk to it is known")
     missed = Time { minutes: offer.flight.closes.minutes - walk }
@@ -54,14 +65,14 @@ fn connection_rows(ranked: [Frozen<Offer>], walks: Walks, earliest: Whereabouts)
   rows
 }
 
-fn landing_rows(plan: Plan, earliest: Whereabouts) -> List<Row> {
+fn landing_rows(plan: Plan, earliest: Whereabouts, edit ranks: Ranks) -> List<Row> {
   if earliest.gate.airport == plan.trip.destination {
     return arrival_rows(earliest.time, plan.trip.deadline)
   }
 
   departures = plan.boards.get(earliest.gate.airport)
     else return [Row.landing(earliest.time, none, :stay_overnight)]
-  connection_rows(departures.offers, plan.walks, earliest)
+  connection_rows(departures, plan.walks, earliest, edit ranks)
 }
 
 // Outcomes with a chance of 0% were dropped as the timetable was read.
@@ -74,9 +85,9 @@ fn earliest_landing(flight: Flight) -> Time {
   landings.min_by(time => time.minutes) else panic("each flight in a plan may fly")
 }
 
-fn Leg.new(plan: Plan, offer: Frozen<Offer>) -> Leg {
+fn Leg.new(plan: Plan, offer: Frozen<Offer>, edit ranks: Ranks) -> Leg {
   flight = offer.flight
-  var rows = landing_rows(plan, flight.leaves(:lands(earliest_landing(flight))))
+  var rows = landing_rows(plan, flight.leaves(:lands(earliest_landing(flight))), edit ranks)
   if flight.outcomes.any(outcome => outcome.fate is :cancelled) {
     rows.push(Row { case: :cancelled, advice: plan.advise(flight.leaves(:cancelled)) })
   }
@@ -87,9 +98,10 @@ fn Leg.new(plan: Plan, offer: Frozen<Offer>) -> Leg {
 // Fails if a row hangs on a walk that the timetable doesn't give.
 pub fn Handout.new(plan: Plan, first: Frozen<Offer>) -> Handout {
   var legs = List<Leg>(), waiting: List<Frozen<Offer>> = [first], covered = Set<Text>()
+  var ranks: Ranks = Map()
   while waiting.pop() is some(offer) {
     if covered.has(offer.flight.name) { continue }
-    leg = Leg.new(plan, offer)
+    leg = Leg.new(plan, offer, edit ranks)
     for row in leg.rows {
       if row.advice is :go_to(next) { waiting.push(next) }
     }

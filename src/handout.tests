@@ -32,6 +32,24 @@ test "a handout covers every minute of each flight that it advises, once and in 
   ]
 }
 
+test "flights that land at one airport get the rows for their own gates and times" {
+  plan = plan_for("""
+    flight X     A/1 09:10 09:30 K/1 11:05 +0=50% cancelled=50%
+    flight Y     A/1 09:20 09:30 K/2 11:05 +0=50% cancelled=50%
+    flight W     A/1 09:30 09:30 K/1 11:00 +0=50% cancelled=50%
+    flight V     A/1 09:40 09:45 K/1 11:10 +0=100%
+    flight NEXT  K/2 11:20 11:35 Z/1 14:00 +0=100%
+    flight SPARE K/3 13:00 13:15 Z/1 15:00 +0=100%
+    walk K 10
+    """)
+  expect handout_for(plan, "X")[..4] == [
+    "X: 11:05-11:09 NEXT, 11:10-12:49 SPARE, 12:50- overnight, cancelled Y",
+    "Y: 11:05-11:19 NEXT, 11:20-12:49 SPARE, 12:50- overnight, cancelled W",
+    "W: 11:00-11:09 NEXT, 11:10-12:49 SPARE, 12:50- overnight, cancelled V",
+    "V: 11:10-12:49 SPARE, 12:50- overnight",
+  ]
+}
+
 test "a flight that's always late, or leads nowhere, has one row" {
   expect handout_for(plan_for(two_hubs, deadline: "12:59"), "QUICK")[1] == "LAST: 13:00-"
   expect handout_for(plan_for("flight X A/1 10:00 10:15 B/1 11:00 +0=100%"), "X")

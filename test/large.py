@@ -2,6 +2,8 @@
 """Runs the built program on large timetables, and checks its exact chances with Python's fractions."""
 import os
 import random
+import re
+import resource
 import subprocess
 import sys
 from fractions import Fraction
@@ -18,12 +20,30 @@ def chance(percent):
     return Fraction(percent.rstrip("%")) / 100
 
 
-def run(lines, trip):
-    """Returns the best first flight's chances of being on time and stranded, once they add up."""
+def answer(lines, options):
+    """Returns what the command prints, and the seconds of processor time that it took."""
+    before = resource.getrusage(resource.RUSAGE_CHILDREN).ru_utime
     output = subprocess.run(
-        [os.environ["PROGRAM"], "-", "--exact", *trip.split()],
+        [os.environ["PROGRAM"], "-", "--exact", *options.split()],
         input="\n".join(lines), stdout=subprocess.PIPE, text=True, check=True, timeout=120,
     ).stdout
+    return output, resource.getrusage(resource.RUSAGE_CHILDREN).ru_utime - before
+
+
+def check_handout(lines, trip, odds, card_seconds):
+    """It quotes the card's odds, covers just the flights that it advises, and isn't much slower."""
+    output, seconds = answer(lines, f"{trip} --handout")
+    assert seconds < 3 * card_seconds + 1, (seconds, card_seconds)
+
+    first, *quoted = re.search(r"Take (\S+) .* on time (\S+), overnight (\S+)\.", output).groups()
+    assert [chance(percent) for percent in quoted] == odds
+    covered = re.findall(r"^(\S+) +lands", output, re.MULTILINE)
+    assert sorted(covered) == sorted({first, *re.findall(r" take (\S+)", output)})
+
+
+def run(lines, trip):
+    """Returns the best first flight's chances of being on time and stranded, once they add up."""
+    output, seconds = answer(lines, trip)
     _, _, first_flights, _, arrivals = output.split("\n\n")
 
     odds = [[chance(cell) for cell in row.split()[6:]] for row in first_flights.splitlines()[1:]]
@@ -35,6 +55,8 @@ def run(lines, trip):
     assert sum(chance(row[1]) for row in rows) == 1
     assert sum(chance(row[1]) for row in rows if row[3:] == ["on", "time"]) == on_time
     assert chance(rows[-1][1]) == stranded
+
+    check_handout(lines, trip, [on_time, stranded], seconds)
     return on_time, stranded
 
 
@@ -68,5 +90,27 @@ def check_the_longest_fallback_chain():
     assert stranded == cancelled**1439
 
 
+def check_a_busy_hub():
+    """The card has three flights. The handout has 5,000 more, which land where 30,000 leave.
+
+    The last of those closes over 5,000 years later, and the deadline is as far off.
+    """
+    far = 2_000_000 * 1440
+    lines = ["walk H 10", "flight FIRST A/1 04:00 04:00 B/1 05:00 +0=100%"]
+    lines += [
+        f"flight IN{minute} B/1 {clock(minute)} {clock(minute)}"
+        f" H/A{minute % 20} {clock(minute + 60)} +0=100%"
+        for minute in range(400, 5400)
+    ]
+    lines += [
+        f"flight OUT{number} H/D{number % 50} {clock(closes)} {clock(closes)}"
+        f" Z/1 {clock(closes + 60)} +0=100%"
+        for number, closes in enumerate([6000] * 29_999 + [far])
+    ]
+    limits = f"--by {clock(far + 60)} --last-boarding {clock(far)}"
+    assert run(lines, f"--from A/1 --at 03:30 --to Z {limits}") == (1, 0)
+
+
 check_a_whole_country()
 check_the_longest_fallback_chain()
+check_a_busy_hub()
