@@ -85,7 +85,7 @@ pub fn fallback_card(plan: Plan, card: Card, digits: Digits) -> Text {
       here = leg.flight.leaves(row.outcome.fate)
       lines.push(
         [name, event, Chance.of(row.outcome.weight).exact()]
-          + advice_cells(plan, here, row.advice, digits)
+          + advice_cells(plan, here, row.advice, next => odds_cells(next, digits))
       )
     }
   }
@@ -95,6 +95,8 @@ pub fn fallback_card(plan: Plan, card: Card, digits: Digits) -> Text {
 }
 
 pub fn handout_sheet(plan: Plan, sheet: Handout, digits: Digits) -> Text {
+  // Many rows may advise one flight, and its odds can have thousands of digits.
+  quotes = Map.of(sheet.legs, leg => (leg.offer.flight.name, odds_cells(leg.offer, digits)))
   var lines: List<List<Text>> = [
     ["Flight", "If it", "Then", "Gate", "Closes", "Walk", "On time", "Overnight"],
   ]
@@ -108,7 +110,9 @@ pub fn handout_sheet(plan: Plan, sheet: Handout, digits: Digits) -> Text {
 
       name = if at == 0 { flight.name } else { "" }
       here = flight.leaves(row.case.earliest())
-      lines.push([name, event] + advice_cells(plan, here, row.advice, digits))
+      lines.push(
+        [name, event] + advice_cells(plan, here, row.advice, next => quotes[next.flight.name])
+      )
     }
   }
 
@@ -130,7 +134,12 @@ fn landing_times(span: Span) -> Text {
   if last == span.first { "{last}" } else { "{span.first} to {last}" }
 }
 
-fn advice_cells(plan: Plan, here: Whereabouts, advice: Advice, digits: Digits) -> List<Text> {
+fn advice_cells(
+  plan: Plan,
+  here: Whereabouts,
+  advice: Advice,
+  quote: fn(Offer) -> List<Text>,
+) -> List<Text> {
   match advice {
     :arrived(time) => ["arrive {punctuality(plan.trip, time)}"]
     :stay_overnight => ["stay overnight"]
@@ -139,10 +148,12 @@ fn advice_cells(plan: Plan, here: Whereabouts, advice: Advice, digits: Digits) -
       "{next.flight.from}",
       "{next.flight.closes}",
       walk_length(plan, here.gate, next.flight),
-      digits.percent(next.odds.on_time_chance()),
-      digits.percent(next.odds.stranded_chance()),
-    ]
+    ] + quote(next)
   }
+}
+
+fn odds_cells(offer: Offer, digits: Digits) -> List<Text> {
+  [digits.percent(offer.odds.on_time_chance()), digits.percent(offer.odds.stranded_chance())]
 }
 
 fn walk_length(plan: Plan, from: Gate, flight: Flight) -> Text {
