@@ -30,6 +30,29 @@ pub spec fn first_usable(
   offers.first_where(offer => has_time(walks, here, offer.flight) and can_arrive(offer.odds))
 }
 
+// Whether each flight that ranks above this position is either out of reach or hopeless.
+pub spec fn none_usable_before(
+  offers: [Frozen<Offer>],
+  walks: Walks,
+  here: Whereabouts,
+  rank: Int,
+) -> Bool {
+  every at, offer in offers {
+    at >= rank or not (has_time(walks, here, offer.flight) and can_arrive(offer.odds))
+  }
+}
+
+pub spec fn is_best_rank(
+  offers: [Frozen<Offer>],
+  walks: Walks,
+  here: Whereabouts,
+  rank: Size,
+) -> Bool {
+  none_usable_before(offers, walks, here, rank)
+    and (offers.get(rank) is not some(offer)
+      or (has_time(walks, here, offer.flight) and can_arrive(offer.odds)))
+}
+
 // The new offer goes ahead of any that it ties with.
 pub fn Board.add(edit self, take offer: Frozen<Offer>) {
   claim @offers.has(old offer)
@@ -87,10 +110,14 @@ pub fn Board.best(self, walks: Walks, here: Whereabouts) -> Frozen<Offer>? {
   @offers.get(@best_rank(walks, here, 0))
 }
 
-// Returns the position of that flight, or the board's size if there's none. The caller knows that
-// those before `start` are no use.
+// Returns the position of that flight, or the board's size if there's none.
 pub fn Board.best_rank(self, walks: Walks, here: Whereabouts, start: Size) -> Size {
+  proved require none_usable_before(@offers, walks, here, start)
+  claim if succeeds { is_best_rank(@offers, walks, here, result) }
+
   for rank in start..@offers.size {
+    invariant none_usable_before(@offers, walks, here, rank)
+
     offer = @offers[rank]
     if offer.odds.is_hopeless() { break }  // So are all that rank below it.
     if walks.can_catch(here, offer.flight) { return rank }

@@ -127,19 +127,41 @@ fn answer(options: Options, text: Str) -> Text {
       and card.legs[0].flight == first.flight
   }
 
-  // **The warnings that are printed** are that card's, and every card gets its own.
+  // **The handout that's printed** does too. With --handout, it stands in for any card.
+  claim before report.handout_sheet(plan, sheet, _) {
+    last Plan.new returned made
+      and identical(plan, made)
+      and sheet.follows(plan)
+      and last booked_flight returned some(first)
+      and sheet.legs[0].offer == first
+  }
+
+  claim if options.handout { report.fallback_card never called } else { Handout.new never called }
+
+  // **The warnings that are printed** are that card's or that handout's, and each gets its own.
   claim if succeeds {
-    report.walk_warnings.calls.size == report.fallback_card.calls.size
+    report.walk_warnings.calls.size
+      == report.fallback_card.calls.size + report.handout_sheet.calls.size
   }
 
   claim before report.walk_warnings(gates) { gates.all_distinct(gate => gate) }
   claim before report.walk_warnings(gates) {
-    last parse.parse_timetable returned parsed and any report.fallback_card(_, card, _) returned _ {
-      every gate: Gate {
-        gates.has(gate)
-          == unused_gates.needs_check(parsed, options.from, card.walks(options.from), gate)
+    last parse.parse_timetable returned parsed
+      and if options.handout {
+        any report.handout_sheet(_, sheet, _) returned _ {
+          every gate: Gate {
+            gates.has(gate)
+              == unused_gates.needs_check(parsed, options.from, sheet.walks(options.from), gate)
+          }
+        }
+      } else {
+        any report.fallback_card(_, card, _) returned _ {
+          every gate: Gate {
+            gates.has(gate)
+              == unused_gates.needs_check(parsed, options.from, card.walks(options.from), gate)
+          }
+        }
       }
-    }
   }
 
   // **The arrivals that are printed** are that card's, and add up to its first flight's odds.
@@ -162,8 +184,9 @@ fn answer(options: Options, text: Str) -> Text {
   var heading = report.heading(plan.trip, schedule.flights)
   if options.handout and booked is some(booking) {
     sheet = Handout.new(plan, booking)
+    body = report.handout_sheet(plan, sheet, digits)
     unused = unused_gates.to_check(schedule, options.from, sheet.walks(options.from))
-    return "{heading}{report.walk_warnings(unused)}\n{report.handout_sheet(plan, sheet, digits)}"
+    return "{heading}{report.walk_warnings(unused)}\n{body}"
   }
 
   var sections: List<Text> = [report.recommendation(plan, digits)]
