@@ -295,9 +295,4 @@ pub proof fn handout_agrees_with_card(
   }
 
   claim if row.advice is :go_to(next) { has_leg(sheet.legs, next.flight) }
-
-  prove listed.flight.outcomes.has(row.outcome)
-  prove needs_row(listed.flight, row.outcome.fate)
-  prove leg.rows.count(own => own.fits(row.outcome.fate)) == 1
-  prove any own in leg.rows { own.fits(row.outcome.fate) }
 }

@@ -42,8 +42,6 @@ proof fn advice_stands(offers: [Frozen<Offer>], walks: Walks, here: Whereabouts,
           or has_time(walks, Whereabouts { ..here, time }, offer.flight)) {
       first_usable(offers, walks, Whereabouts { ..here, time }) == offers.get(rank)
     }
-  } by {
-    prove is_best_rank(offers, walks, Whereabouts { ..here, time }, rank)
   }
 }
 
@@ -62,7 +60,6 @@ proof fn landing_leads_on(plan: Plan, flight: Flight, earliest: Time, rows: [Row
   if row.case is :lands(span) and row.advice is :go_to(_) and span.last is some(last) {
     prove rows.count(other => other.fits(:lands(span.first))) > 0
     prove earliest.minutes <= span.first.minutes
-    prove row.fits(:lands(last))
     prove plan.advice_for(Whereabouts { gate: flight.to, time: last }) == row.advice
   }
 }
@@ -102,11 +99,6 @@ proof fn all_are_found(plan: Plan, legs: [Leg], covered: Set<Text>, in_order: [L
   require every leg in in_order { leg.is_sound(plan) and is_offered(plan, leg.offer) }
   claim is_complete(in_order)
 
-  prove every leg in in_order { leg.leads_only_to(covered, []) }
-  prove every name in covered {
-    any leg in in_order { leg.offer.flight.name == name }
-  }
-
   prove every leg in in_order { plan.weighs(leg.offer.flight) }
   prove every flight: Flight {
     if plan.weighs(flight) and covered.has(flight.name) { has_leg(in_order, flight) }
@@ -129,7 +121,4 @@ proof fn sorting_keeps_legs(plan: Plan, first: Frozen<Offer>, legs: [Leg], in_or
 
   claim every leg in in_order { leg.is_sound(plan) and is_offered(plan, leg.offer) }
   claim in_order.size > 0 and in_order[0].offer == first
-
-  prove every leg in in_order { legs.has(leg) }
-  prove has_leg(in_order, first.flight)
 }
