@@ -29,12 +29,36 @@ follows it. "Overnight" means stranded, with no flight left tonight that could g
 
 | Option | What it does |
 |-|-|
-| `--first FLIGHT` | prints the card and the arrivals for that first flight, in place of the best one |
+| `--handout` | prints just a sheet to take along, with advice for any landing time |
+| `--first FLIGHT` | prints the card and the arrivals, or the handout, for that first flight, in place of the best one |
 | `--exact` | prints every digit. Rounded figures may not add up to 100.00%, but these do |
 | `--last-boarding TIME` | leaves out flights whose gates close later, as tomorrow's. The default is `03:00+1` |
 
 The timetable may be `-`, for standard input. The exit code is 0 for an answer, even "stay
 overnight", 2 for a mistake in the timetable or the options, and 3 if the output was lost.
+
+## A handout
+The card has rows only for the listed delays, and planes don't land on those. With `--handout`, the
+heading is followed by this, in place of everything else:
+
+    Take NE205 at BOS/A7 (closes 16:05, walk 9 min): on time 89.82%, overnight 0.19%.
+    Landing times are when you're off the plane.
+
+    Flight  If it                         Then            Gate     Closes    Walk  On time  Overnight
+    NE205   lands DEN 20:40 to 21:15      take NE310      DEN/B14  21:20    4 min   99.78%     <0.01%
+            lands DEN 21:16 to 22:06      take NE320      DEN/C30  22:25   18 min   85.00%      0.02%
+            lands DEN 22:07 to 23:25      take NE330      DEN/B14  23:30    4 min    0.00%      2.00%
+            lands DEN 23:26 or later      stay overnight
+            is cancelled                  take NE209      BOS/A7   17:15    0 min   63.75%      3.46%
+
+It goes on through every flight that a row advises, even one that no listed delay leads to.
+
+- A flight's rows cover every minute from its earliest listed landing on, and include both their ends.
+- A landing before a flight's first row isn't covered. That row's connection can still be made, but
+  there may be a better one.
+- The odds still come from the listed delays alone.
+- A handout may need a walk that the card doesn't, and then the command asks for it.
+- Where there would be no card, `--handout` changes nothing.
 
 ## The timetable
 
@@ -63,6 +87,7 @@ isn't guessed. The heading ends with a warning, and the odds, the advice and the
 - The walks that count are the one from `--from` to the printed card's first flight, and those on the
   card. Where one takes the general walk's minutes, each unused gate that a walk line joins to either
   of its ends gets a line, even if it's a real gate that's idle today.
+- With `--handout`, the walks that count are the handout's, here and below.
 - The lines are ordered by airport and then by gate, character by character, so B10 is before B9.
 
 These slips still get no warning:
@@ -111,22 +136,33 @@ that there will be one. The numbers are those of the rules in NOTES.md.
      it. Those chances add up to the booked flight's odds.
 6. **No false promises.** A chance is rounded to "0.00%" only if it's impossible, and to "100.00%"
    only if it's certain.
-7. **The right gates get a warning.** For each printed card, they're just the unused gates that a walk
-   line joins to either end of one of its general walks, each once. With no card, there are none.
+7. **The right gates get a warning.** For each printed card or handout, they're just the unused gates
+   that a walk line joins to either end of one of its general walks, each once. With neither, there
+   are none.
 8. **A warning leaves the plan alone.** With or without one, all of the above holds for the timetable
    as it was read.
 9. **The start's day is never guessed.** A start from 00:00 to 03:00 that doesn't say its day gets no
    answer. For a closing time, that's only tested.
+10. **One row fits, whenever the plane lands.** A handout starts with the booked flight and its own
+    odds. For each of its flights, exactly one row fits each minute from the earliest listed landing
+    on, and one fits a cancellation if that's listed. The row has the advice of rule 4 for that gate
+    and minute, or at the destination, is on time just if that minute is.
+11. **A row's last minute is soon enough.** Even then there's time for the walk before the gate
+    closes, and the handout lists that flight too, just once.
+12. **The handout agrees with the card.** For each flight that's on both, each row of the card has one
+    on the handout with the same advice and odds, and the flight that it advises is on both too.
 
 ## What's only tested
 - Reading the timetable and the options, telling whether a time says its day and which spellings are
-  the same name, and finding the flight that `--first` names.
+  the same name, dropping outcomes of 0%, and finding the flight that `--first` names.
 - That good input gets an answer, and that bad input is refused with the right message.
 - The order of the warnings, and that the rest of the answer is word for word the same without them.
 - The order of the first flights, and the tie-breaks after the overnight chance.
 - The order of the card after its first flight, and that it has no flight that can't be needed.
-- The printed text: the heading, the "Book" line, which value goes in which cell, the "By then"
-  totals, the digits of `--exact`, and that rounding goes to the nearest.
+- The order of a handout's rows and of its later flights, that neighboring minutes with the same
+  advice share a row, that it has no flight that no row advises, and which walks it asks for.
+- The printed text: the heading, the "Book" and "Take" lines, which value goes in which cell, the
+  "By then" totals, the digits of `--exact`, and that rounding goes to the nearest.
 
 Besides examples, two slow models check the command on generated days. One tries every choice, and
 says what the recommendation, the first flights, the card and its warnings have to be, cell by cell.
@@ -134,7 +170,9 @@ The other follows the printed card through every way that the day could go, and 
 arrivals have to be. Both check exact and rounded figures. A day has up to ten flights, and may have
 early landings, ties, times after midnight, chances as fine as 0.0001%, and walks for a whole
 airport, within one gate or to gates that no flight uses. Every minute of the day is tried as a
-start and as a closing time. A script runs 30,000 flights, and a chain of 1,439 fallbacks.
+start and as a closing time. The first model also says what a handout and its warnings have to be,
+by asking for the advice at each minute. A script runs 30,000 flights, a chain of 1,439 fallbacks and
+a busy hub with a distant deadline, and times each one's handout against its card.
 
 ## What's checked at run time
 A flight's chances total 100%, and it doesn't land before its gate closes. The proofs rely on both,
