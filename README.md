@@ -59,6 +59,8 @@ It goes on through every flight that a row advises, even one that no listed dela
 - The odds still come from the listed delays alone.
 - A handout may need a walk that the card doesn't, and then the command asks for it.
 - Where there would be no card, `--handout` changes nothing.
+- It takes about as long as a card. An airport's departures are searched once for each gate that the
+  handout lands at, so a thousand such gates and 50,000 departures can take a few seconds.
 
 ## The timetable
 
