@@ -16,6 +16,8 @@ None.
 10. At whatever minute I'm off a plane on my handout, from its earliest listed landing on, exactly one row fits, and it gives the best advice for that gate and minute.
 11. Even at a row's last minute, I can reach its gate before that closes, and the handout goes on to cover that flight.
 12. Wherever the card has a row, the handout gives the same advice and odds.
+13. I'm never sent to a flight that the desk has said is full, and my odds never count on one.
+14. My advice is the best among the flights that are left.
 
 ## Other rules
 - All times are on one clock, whatever the time zone.
@@ -26,7 +28,8 @@ None.
 - Landing exactly at the deadline is on time.
 - Best means likeliest to be on time, even if another flight is far less likely to strand the passenger.
 - Flights with the same chance of being on time are ranked by the lower overnight chance, then the earlier average arrival, then fewer flights tried on average, then the earlier gate closing, then the name. The order of the timetable's lines never matters.
-- The passenger can switch to any flight that they can reach, on any airline, and there's always a seat.
+- The passenger can switch to any flight that they can reach, on any airline. There's a seat unless `--full` names it, and then it can't be caught.
+- A full flight's gates and airports are still in the timetable. So they get no warning as unused, and aren't refused as `--from` or `--to`.
 - Every first flight that can be caught is listed, even a dead end, but one with no chance of arriving is never advised.
 - A flight with `cancelled=100%` can't be caught, so it's never listed or advised.
 - The journey ends at the first landing at the destination airport, with no walk.
