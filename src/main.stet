@@ -22,6 +22,7 @@ data Options {
   by: Time,  // their deadline, such as 23:00 or 01:30+1
   last_boarding: Time = Time { minutes: 27 * 60 },  // a gate that closes later is tomorrow's
   first: Text?,  // print the card for this first flight, in place of the best one
+  full: List<Text>,  // leave out this flight, which has no seat for the passenger
   exact: Bool,  // print every digit of each chance
   handout: Bool,  // print just a sheet to take along, with advice for any landing time
 }
@@ -33,7 +34,8 @@ Options is cli.Cli {
   to as "--to AIRPORT",
   by as "--by TIME",
   last_boarding as "--last-boarding TIME",
-  first as "--first FLIGHT"
+  first as "--first FLIGHT",
+  full as "--full FLIGHT"
 }
 
 // A trip that makes no sense. Most are typing mistakes, which mustn't be answered with "overnight".
@@ -62,7 +64,19 @@ fn trip_from(options: Options, schedule: Timetable) -> Trip {
     destination,
     deadline: options.by,
     last_boarding: options.last_boarding,
+    full: full_flights(options.full, schedule),
   }
+}
+
+fn full_flights(names: [Text], schedule: Timetable) -> Set<Text> {
+  full = Set.of(names.map(name => standard_spelling(name)))
+  var unknown = copy full
+  for flight in schedule.flights { unknown.swap_remove(flight.name) }
+  if names.first_where(name => unknown.has(standard_spelling(name))) is some(mistyped) {
+    fail BadTrip { message: "--full: the timetable has no flight {mistyped}" }
+  }
+
+  full
 }
 
 fn before_start(option: Str) -> BadTrip {

@@ -14,7 +14,8 @@ pub data Trip {
   start: Whereabouts,
   destination: Text,  // an airport
   deadline: Time,
-  last_boarding: Time,  // A flight whose gate closes any later is tomorrow's.
+  last_boarding: Time,      // A flight whose gate closes any later is tomorrow's.
+  full: Set<Text> = Set(),  // the names of the flights that have no seat for this passenger
 }
 
 pub type Plan {
@@ -123,6 +124,7 @@ pub fn Trip.is_tomorrow(self, flight: Flight) -> Bool {
 fn Trip.could_use(self, flight: Flight) -> Bool {
   flight.closes.minutes > @start.time.minutes
     and not @is_tomorrow(flight)
+    and not @full.has(flight.name)
     and flight.from.airport != @destination
     and flight.outcomes.any(outcome => outcome.fate is not :cancelled and outcome.weight > 0)
 }

@@ -20,13 +20,18 @@ fn Digits.percent(self, chance: Chance) -> Text {
   }
 }
 
-// Says what was asked, and whether any flights were left out as tomorrow's.
+// Says what was asked, and whether any flights were left out as full or as tomorrow's.
 pub fn heading(trip: Trip, flights: [Flight]) -> Text {
-  route = "From {trip.start.gate} at {trip.start.time} to {trip.destination} by {trip.deadline}\n"
+  var text =
+    "From {trip.start.gate} at {trip.start.time} to {trip.destination} by {trip.deadline}\n"
+  if not trip.full.is_empty() {
+    text.add("Left out as full: {trip.full.keys().sorted().join(", ")}\n")
+  }
+
   count = flights.count(flight => trip.is_tomorrow(flight))
-  if count == 0 { return route }
+  if count == 0 { return text }
   left_out = count.with_noun("flight", "flights")
-  "{route}Left out as tomorrow's: {left_out} closing after {trip.last_boarding}\n"
+  "{text}Left out as tomorrow's: {left_out} closing after {trip.last_boarding}\n"
 }
 
 // These lines end the heading.
