@@ -33,6 +33,7 @@ pub data Day {
   start: Int,
   deadline: Int,
   last_boarding: Int,
+  full: List<Text> = [],  // as the desk names them, in any order and maybe twice
   is_exact: Bool = true,
 }
 
@@ -147,6 +148,12 @@ pub fn Day.with_stray_walks(self, seed: u64) -> Day {
   Day { ..self, walks }
 }
 
+pub fn Day.with_full_flights(self, seed: u64) -> Day {
+  var rng = random.new(seed)
+  full = List.filled_by(rng.between(1, 4), _ => @services[rng.below(@services.size)].name)
+  Day { ..self, full }
+}
+
 fn random_walk(edit rng: Rng, low: Int, high: Int) -> Walk {
   (from, to) = if rng.chance(0.5) { (low, high) } else { (high, low) }
   Walk { from, to, minutes: rng.below(3) }
@@ -193,4 +200,5 @@ pub fn Day.text(self) -> Text {
 pub fn Day.arguments(self) -> Text {
   "- --from {gate_name(0)} --at {clock(@start)} --to P{destination} --by {clock(@deadline)}"
     + " --last-boarding {clock(@last_boarding)}{if @is_exact { " --exact" } else { "" }}"
+    + @full.map(name => " --full {name}").join("")
 }

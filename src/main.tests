@@ -1093,6 +1093,53 @@ test "a handout asks for just the walks that it or the card hangs on" with scena
   )
 }
 
+fn check_full_flights_for(seed: u64) {
+  day = days.random_day(seed).with_stray_walks(seed).with_full_flights(seed)
+  check_answers(day)
+  check_handouts(day)
+  check_left_out(day)
+  for name in day.full {
+    expect run_command("{day.arguments()} --first {name}", input: day.text())
+      == refusal("--first: {name} isn't a first flight that can be caught")
+  }
+}
+
+test "with full flights, the answers match the slow models" (seed: u64) with scenarios {
+  with_tool(() => check_full_flights_for(seed))
+}
+
+test "full flights match on a fixed run of days too" with scenarios {
+  set_time_limit(120s)
+  with_tool(() => for seed in 0..300 { check_full_flights_for(u64(seed)) })
+}
+
+// The extra walk names the destination, in case no flight is left that does.
+fn run_without_heading(day: days.Day, option: Str) -> CommandResult {
+  result = run_command("{day.arguments()} {option}", input: "{day.text()}\nwalk P3/X P3/Y 1")
+  CommandResult { ..result, stdout: result.stdout.cut_text("\n\n").1 else result.stdout }
+}
+
+fn check_same_as_deleted(day: days.Day) {
+  services = day.services.filter(service => not day.full.has(service.name))
+  deleted = days.Day { ..day, services, full: [] }
+  for option in ["", "--handout"] {
+    expect run_without_heading(day, option) == run_without_heading(deleted, option)
+  }
+}
+
+test "--full is like deleting the flight's line, even if a walk is missing" with scenarios {
+  set_time_limit(120s)
+  with_tool(
+    () => for seed in 0..200 {
+      day = days.random_day(u64(seed)).with_full_flights(u64(seed))
+      check_same_as_deleted(day)
+      for walk in removable_walks(day) {
+        check_same_as_deleted(days.Day { ..day, walks: day.walks.filter(other => other != walk) })
+      }
+    }
+  )
+}
+
 // Each row has a letter as it's printed, and then other ways that it may be typed or pasted.
 const spellings: List<List<Text>> = [
   ["K", "k", "\u{200b}k", "K\u{feff}"],
@@ -1118,7 +1165,8 @@ fn respell(edit rng: Rng, text: Str) -> Text {
 }
 
 test "how a name is spelled makes no difference, wherever it's given" (seed: u64) with scenarios {
-  day = days.random_day(seed)
+  with_seats = days.random_day(seed)
+  day = if each(false, true) { with_seats.with_full_flights(seed) } else { with_seats }
   first = model.first_choices(day).last().map(service => "--first {service.name}") else ""
   arguments = "{day.arguments()} {first}"
   printed = spellings.map(ways => ways[0]).join("")
@@ -1133,7 +1181,8 @@ test "how a name is spelled makes no difference, wherever it's given" (seed: u64
 fn check_left_out(day: days.Day) {
   lines = answer_for(day.arguments(), day.text()).lines()
   left_out = day.services.count(service => service.closes > day.last_boarding)
-  expect lines[1].starts_with("Left out as tomorrow's: {left_out} flight") == (left_out > 0)
+  after_full = lines[if day.full.is_empty() { 1 } else { 2 }]
+  expect after_full.starts_with("Left out as tomorrow's: {left_out} flight") == (left_out > 0)
 
   // If some flight could be on time, then any bad news has to say that it's only about tonight.
   if model.can_be_on_time(days.Day { ..day, last_boarding: 48 * 60 }) {

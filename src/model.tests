@@ -33,6 +33,7 @@ fn Day.walk(self, from: Int, to: Int) -> Int {
 fn Day.can_board(self, gate: Int, minute: Int, service: Service) -> Bool {
   airport_of(gate) == airport_of(service.from)
     and not service.cases.has(Case { delay: none, millionths: million })
+    and not @full.has(service.name)
     and minute + @walk(gate, service.from) < service.closes <= @last_boarding
 }
 
@@ -236,9 +237,15 @@ fn Day.warnings(self, taken: [(Int, Int)]) -> List<Text> {
     .map(gate => "Check the walks: no flight uses {gate_name(gate)}")
 }
 
-// After the route and any "Left out" line, the heading has just the warnings for these walks.
+// After the route and any "Left out" lines, the heading has just the warnings for these walks.
 fn check_heading(day: Day, taken: [(Int, Int)], output: Str) {
-  above = if day.services.any(service => service.closes > day.last_boarding) { 2 } else { 1 }
+  var above = if day.services.any(service => service.closes > day.last_boarding) { 2 } else { 1 }
+  full = day.services.map(service => service.name).filter(name => day.full.has(name))
+  if not full.is_empty() {
+    expect output.lines()[1] == "Left out as full: {full.sorted().join(", ")}"
+    above += 1
+  }
+
   expect table_lines(output, "From", above) == day.warnings(taken)
 }
 
