@@ -60,6 +60,18 @@ def run(lines, trip):
     return on_time, stranded
 
 
+def check_half_full(lines, trip):
+    """Every other flight is full. That's like deleting their lines, and takes little extra time."""
+    full = [line for line in lines if line.startswith("flight")][::2]
+    names = [line.split()[1] for line in full]
+    output, seconds = answer(lines, " --full ".join([trip, *names]))
+    _, usual_seconds = answer(lines, trip)
+    assert seconds < 3 * usual_seconds + 1, (seconds, usual_seconds)
+
+    deleted, _ = answer(sorted(set(lines) - set(full)), trip)
+    assert output == deleted.replace("\n", f"\nLeft out as full: {', '.join(sorted(names))}\n", 1)
+
+
 def check_a_whole_country():
     """30,000 flights among 300 airports, with the low numbers as hubs."""
     rng = random.Random(1)
@@ -73,8 +85,10 @@ def check_a_whole_country():
             f" P{target}/G{rng.randrange(60)} {clock(closes + rng.randrange(60, 300))}"
             " -10=20% +0=48.7655% +15=15% +45=10% +120=5% cancelled=1.2345%"
         )
-    on_time, _ = run(lines, "--from P3/DESK --at 05:00 --to P299 --by 14:00")
+    trip = "--from P3/DESK --at 05:00 --to P299 --by 14:00"
+    on_time, _ = run(lines, trip)
     assert 0 < on_time < 1
+    check_half_full(lines, trip)
 
 
 def check_the_longest_fallback_chain():
