@@ -10,7 +10,7 @@ import ./handout { Handout }
 import ./parse { BadLine }
 import ./plan { Plan, Trip }
 import ./report { Digits }
-import ./timetable { Gate, MissingWalk, Timetable, Whereabouts, standard_spelling }
+import ./timetable { Flight, Gate, MissingWalk, Timetable, Whereabouts, standard_spelling }
 import ./unused_gates
 
 // Works out a passenger's odds of arriving tonight, and recommends a first flight.
@@ -68,7 +68,15 @@ fn trip_from(options: Options, schedule: Timetable) -> Trip {
   }
 }
 
+spec fn is_named(name: Text, names: [Text]) -> Bool {
+  any typed in names { standard_spelling(typed) == name }
+}
+
 fn full_flights(names: [Text], schedule: Timetable) -> Set<Text> {
+  claim if succeeds {
+    every name: Text { result.has(name) == is_named(name, names) }
+  }
+
   full = Set.of(names.map(name => standard_spelling(name)))
   var unknown = copy full
   for flight in schedule.flights { unknown.swap_remove(flight.name) }
@@ -114,6 +122,20 @@ fn answer(options: Options, text: Str) -> Text {
       and (trip.start.gate, trip.start.time) == (options.from, options.at.time)
       and (trip.deadline, trip.last_boarding) == (options.by, options.last_boarding)
       and trip.destination == standard_spelling(options.to)
+      and every name: Text { trip.full.has(name) == is_named(name, options.full) }
+  }
+
+  // **Nobody is sent to a flight that the desk has said is full,** by anything that's printed.
+  claim before report.first_flights(offers, _) {
+    every offer in offers { not is_named(offer.flight.name, options.full) }
+  }
+
+  claim before report.fallback_card(_, card, _) {
+    every leg in card.legs { not is_named(leg.flight.name, options.full) }
+  }
+
+  claim before report.handout_sheet(_, sheet, _) {
+    every leg in sheet.legs { not is_named(leg.offer.flight.name, options.full) }
   }
 
   // **The start's day is never guessed.**
@@ -191,6 +213,10 @@ fn answer(options: Options, text: Str) -> Text {
 
   schedule = parse.parse_timetable(text)
   plan = Plan.new(schedule, trip_from(options, schedule))
+  prove every flight: Flight {
+    if plan.weighs(flight) { not is_named(flight.name, options.full) }
+  }
+
   digits: Digits = if options.exact { :exact } else { :rounded }
   offers = plan.first_flights()  // A walk that's missing here is asked for even with --handout.
   booked = booked_flight(plan, options.first)
@@ -198,6 +224,7 @@ fn answer(options: Options, text: Str) -> Text {
   var heading = report.heading(plan.trip, schedule.flights)
   if options.handout and booked is some(booking) {
     sheet = Handout.new(plan, booking)
+    prove every leg in sheet.legs { plan.weighs(leg.offer.flight) }
     body = report.handout_sheet(plan, sheet, digits)
     unused = unused_gates.to_check(schedule, options.from, sheet.walks(options.from))
     return "{heading}{report.walk_warnings(unused)}\n{body}"

@@ -99,12 +99,13 @@ pub spec fn Plan.is_average(self, flight: Flight, odds: Odds) -> Bool {
     }
 }
 
-// Each of tonight's flights that's still open and may fly is weighed, unless it leaves from the
-// destination.
+// Each of tonight's flights that's still open, has a seat and may fly is weighed, unless it leaves
+// from the destination.
 pub spec fn Plan.weighs_all(self, flights: [Flight]) -> Bool {
   every flight in flights {
     if @trip.start.time.minutes < flight.closes.minutes <= @trip.last_boarding.minutes
         and flight.from.airport != @trip.destination
+        and not @trip.full.has(flight.name)
         and may_fly(flight) {
       @weighs(flight)
     }
@@ -153,6 +154,14 @@ pub fn Plan.new(schedule: Timetable, trip: Trip) -> Plan {
   claim if succeeds {
     every flight: Flight {
       if result.weighs(flight) { may_fly(flight) }
+    }
+  }
+
+  // **No flight is offered that's full.** Nor do any odds count on one, since they're averages over
+  // the advice, which only has flights that are weighed.
+  claim if succeeds {
+    every flight: Flight {
+      if result.weighs(flight) { not trip.full.has(flight.name) }
     }
   }
 

@@ -16,6 +16,7 @@ spec data Journey {
 spec fn Journey.can_try(self, flight: Flight) -> Bool {
   @schedule.flights.has(flight)
     and may_fly(flight)
+    and not @trip.full.has(flight.name)
     and has_time(@schedule.walks, @here, flight)
     and flight.closes.minutes <= @trip.last_boarding.minutes
 }
