@@ -10,7 +10,7 @@ import ./handout { Handout }
 import ./parse { BadLine }
 import ./plan { Plan, Trip }
 import ./report { Digits }
-import ./timetable { Flight, Gate, MissingWalk, Timetable, Whereabouts, standard_spelling }
+import ./timetable { Gate, MissingWalk, Timetable, Whereabouts, standard_spelling }
 import ./unused_gates
 
 // Works out a passenger's odds of arriving tonight, and recommends a first flight.
@@ -213,10 +213,6 @@ fn answer(options: Options, text: Str) -> Text {
 
   schedule = parse.parse_timetable(text)
   plan = Plan.new(schedule, trip_from(options, schedule))
-  prove every flight: Flight {
-    if plan.weighs(flight) { not is_named(flight.name, options.full) }
-  }
-
   digits: Digits = if options.exact { :exact } else { :rounded }
   offers = plan.first_flights()  // A walk that's missing here is asked for even with --handout.
   booked = booked_flight(plan, options.first)
@@ -224,7 +220,6 @@ fn answer(options: Options, text: Str) -> Text {
   var heading = report.heading(plan.trip, schedule.flights)
   if options.handout and booked is some(booking) {
     sheet = Handout.new(plan, booking)
-    prove every leg in sheet.legs { plan.weighs(leg.offer.flight) }
     body = report.handout_sheet(plan, sheet, digits)
     unused = unused_gates.to_check(schedule, options.from, sheet.walks(options.from))
     return "{heading}{report.walk_warnings(unused)}\n{body}"
