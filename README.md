@@ -31,6 +31,7 @@ follows it. "Overnight" means stranded, with no flight left tonight that could g
 |-|-|
 | `--handout` | prints just a sheet to take along, with advice for any landing time |
 | `--first FLIGHT` | prints the card and the arrivals, or the handout, for that first flight, in place of the best one |
+| `--full FLIGHT` | leaves out a flight that has no seat for this passenger. Give it once for each |
 | `--exact` | prints every digit. Rounded figures may not add up to 100.00%, but these do |
 | `--last-boarding TIME` | leaves out flights whose gates close later, as tomorrow's. The default is `03:00+1` |
 
@@ -62,6 +63,18 @@ It goes on through every flight that a row advises, even one that no listed dela
 - It takes about as long as a card. An airport's departures are searched once for each gate that the
   handout lands at, so a thousand such gates and 50,000 departures can take a few seconds.
 
+## A full flight
+With `--full NE320 --full NE310`, the odds and the advice are those that the timetable would give
+without those two lines, and no walk is needed for them. The heading's second line names each once,
+ordered character by character, so F10 is before F9:
+
+    Left out as full: NE310, NE320
+
+- Names are matched as `--first` matches them. One that isn't in the timetable is refused with exit
+  code 2, and so is a `--first` that names a full flight.
+- A flight that has gone, is cancelled or is tomorrow's may be named too. The count of tomorrow's
+  flights doesn't change.
+
 ## The timetable
 
     #      name   from    closes departs to      due    delays and cancellation
@@ -85,7 +98,7 @@ isn't guessed. The heading ends with a warning, and the odds, the advice and the
     Check the walks: no flight uses ORD/B02
 
 - A gate is unused if it isn't the `--from` gate, and no flight in the timetable leaves from it or
-  lands at it, even one that has gone, is cancelled or is tomorrow's.
+  lands at it, even one that has gone, is cancelled, is full or is tomorrow's.
 - The walks that count are the one from `--from` to the printed card's first flight, and those on the
   card. Where one takes the general walk's minutes, each unused gate that a walk line joins to either
   of its ends gets a line, even if it's a real gate that's idle today.
@@ -124,9 +137,9 @@ that there will be one. The numbers are those of the rules in NOTES.md.
    it leaves the passenger. They learn of a delay on landing, and of a cancellation as the gate closes.
 3. **Nothing is left out.** The chances of all arrival times and of being stranded total exactly
    one. So do each flight's chances of being on time, late and stranded.
-4. **Nothing does better.** No way of choosing among tonight's flights, from what has happened so
-   far, is likelier to be on time than the advice, or as likely and less likely to strand the
-   passenger. They're told to stay only if every such way would strand them (src/strategy.stet).
+4. **Nothing does better.** No way of choosing among tonight's flights with a seat, from what has
+   happened so far, is likelier to be on time than the advice, or as likely and less likely to strand
+   the passenger. They're told to stay only if every such way would strand them (src/strategy.stet).
    A flight that's already cancelled isn't a choice, and is never a first flight or on the card.
 5. **The quoted odds are the real ones.**
    - A flight's odds are the exact average, over its own outcomes, of those of the advice after each.
@@ -153,11 +166,17 @@ that there will be one. The numbers are those of the rules in NOTES.md.
     closes, and the handout lists that flight too, just once.
 12. **The handout agrees with the card.** For each flight that's on both, each row of the card has one
     on the handout with the same advice and odds, and the flight that it advises is on both too.
+13. **No full flight.** A flight that `--full` names is never advised, listed as a first flight, or on
+    a card or a handout. So by rule 5, no odds count on one.
+14. **The best of the rest.** Just the flights that `--full` names count as full, and rule 4 holds
+    among those that are left.
 
 ## What's only tested
 - Reading the timetable and the options, telling whether a time says its day and which spellings are
   the same name, dropping outcomes of 0%, and finding the flight that `--first` names.
 - That good input gets an answer, and that bad input is refused with the right message.
+- That `--full` gives just the answer that deleting the flight's line would, below the heading, and
+  asks for the same walks.
 - The order of the warnings, and that the rest of the answer is word for word the same without them.
 - The order of the first flights, and the tie-breaks after the overnight chance.
 - The order of the card after its first flight, and that it has no flight that can't be needed.
@@ -170,11 +189,12 @@ Besides examples, two slow models check the command on generated days. One tries
 says what the recommendation, the first flights, the card and its warnings have to be, cell by cell.
 The other follows the printed card through every way that the day could go, and says what the
 arrivals have to be. Both check exact and rounded figures. A day has up to ten flights, and may have
-early landings, ties, times after midnight, chances as fine as 0.0001%, and walks for a whole
-airport, within one gate or to gates that no flight uses. Every minute of the day is tried as a
+early landings, ties, full flights, times after midnight, chances as fine as 0.0001%, and walks for a
+whole airport, within one gate or to gates that no flight uses. Every minute of the day is tried as a
 start and as a closing time. The first model also says what a handout and its warnings have to be,
 by asking for the advice at each minute. A script runs 30,000 flights, a chain of 1,439 fallbacks and
-a busy hub with a distant deadline, and times each one's handout against its card.
+a busy hub with a distant deadline, and times each one's handout against its card. It runs the 30,000
+again with half of them full.
 
 ## What's checked at run time
 A flight's chances total 100%, and it doesn't land before its gate closes. The proofs rely on both,
