@@ -127,54 +127,58 @@ Any other time without a day is today's, and an answer never prints `+0`. These 
 - A forgotten `+1` on any other time, if the times are still in order, as in `--at 08:00 --by 09:00`.
 
 ## What's proved
-The proofs start from the timetable and the options once they've been read, and stop at the values
-that src/report.stet puts into words. They hold for every answer that's worked out, and don't say
-that there will be one. The numbers are those of the rules in NOTES.md.
+These rules hold for every answer that the command works out. Their numbers are those in NOTES.md.
+They share three limits:
+- They take the timetable at its word. A flight has only its listed outcomes, and one flight's delay or
+  cancellation doesn't make another's likelier.
+- They cover the working out. Reading the input and printing the answer are only tested.
+- They count a connection as impossible if the timetable has no walk for it. That the command asks for
+  the walk, and doesn't just pass over that flight, is only tested.
 
 1. **Time to connect.** Each first flight and each connection on the card leaves time for the walk
    before its gate closes. The walk is the one that the timetable gives, even from a gate to itself.
-2. **No second sight.** Each row of the card has the advice for just the gate and the time at which
-   it leaves the passenger. They learn of a delay on landing, and of a cancellation as the gate closes.
-3. **Nothing is left out.** The chances of all arrival times and of being stranded total exactly
-   one. So do each flight's chances of being on time, late and stranded.
-4. **Nothing does better.** No way of choosing among tonight's flights with a seat, from what has
-   happened so far, is likelier to be on time than the advice, or as likely and less likely to strand
-   the passenger. They're told to stay only if every such way would strand them (src/strategy.stet).
-   A flight that's already cancelled isn't a choice, and is never a first flight or on the card.
-5. **The quoted odds are the real ones.**
-   - A flight's odds are the exact average, over its own outcomes, of those of the advice after each.
+2. **No second sight.** The card's advice depends only on where the passenger is and what time it is.
+   They learn of a delay on landing, and of a cancellation as the gate closes.
+3. **The chances add up.** The chances of all arrival times and of being stranded total exactly one.
+   So do each flight's chances of being on time, late and stranded.
+4. **Nothing does better.** No other way of choosing among tonight's flights with a seat is likelier to
+   be on time, or as likely and less likely to strand the passenger, unless it could see the future.
+   They're told to stay only if no such flights could get them there (src/strategy.stet). A flight
+   that's already cancelled isn't a choice, and is never a first flight or on the card.
+5. **The quoted odds are those of following the card.**
+   - A flight's odds are exact, and count each of its outcomes and the advice that follows it.
    - The card starts with the booked flight, which is the advised one unless `--first` is given. It
      lists each flight that it advises just once, with a row for every outcome. All of them are in
      the timetable, and are tonight's.
-   - Following the card from any of its flights gives just that flight's odds.
-   - Each arrival time is listed once, in order, with just the chance that following the card gives
+   - Following the card from any of its flights gives exactly that flight's odds.
+   - Each arrival time is listed once, in order, with exactly the chance that following the card gives
      it. Those chances add up to the booked flight's odds.
 6. **No false promises.** A chance is rounded to "0.00%" only if it's impossible, and to "100.00%"
    only if it's certain.
-7. **The right gates get a warning.** For each printed card or handout, they're just the unused gates
-   that a walk line joins to either end of one of its general walks, each once. With neither, there
-   are none.
-8. **A warning leaves the plan alone.** With or without one, all of the above holds for the timetable
-   as it was read.
+7. **Which gates get a warning.** Where a card or a handout relies on an airport's general walk, each
+   unused gate with a walk line to either end of it gets one warning. No other gate gets any, so some
+   slips get by (see "A mistyped gate").
+8. **A warning changes no odds or advice.** These rules hold for the timetable as it was typed, with
+   or without one.
 9. **The start's day is never guessed.** A start from 00:00 to 03:00 that doesn't say its day gets no
    answer. For a closing time, that's only tested.
-10. **One row fits, whenever the plane lands.** A handout starts with the booked flight and its own
+10. **One row fits, however late the plane lands.** A handout starts with the booked flight and its
     odds. For each of its flights, exactly one row fits each minute from the earliest listed landing
-    on, and one fits a cancellation if that's listed. The row has the advice of rule 4 for that gate
-    and minute, or at the destination, is on time just if that minute is.
-11. **A row's last minute is soon enough.** Even then there's time for the walk before the gate
-    closes, and the handout lists that flight too, just once.
-12. **The handout agrees with the card.** For each flight that's on both, each row of the card has one
-    on the handout with the same advice and odds, and the flight that it advises is on both too.
+    on, and one fits a cancellation if that's listed. The row gives the best advice (rule 4) for that
+    gate and minute. At the destination, it's right about whether that minute is on time.
+11. **A row's last minute is soon enough.** Even then there's time for the walk before the next
+    flight's gate closes. That flight is on the handout too, just once.
+12. **The handout agrees with the card.** Where a flight is on both, the handout gives the same advice
+    and odds for each of its rows on the card. The flights that those rows advise are on both too.
 13. **No full flight.** A flight that `--full` names is never advised, listed as a first flight, or on
     a card or a handout. So by rule 5, no odds count on one.
-14. **The best of the rest.** Just the flights that `--full` names count as full, and rule 4 holds
-    among those that are left.
+14. **The best of the rest.** No other flight counts as full, and rule 4 holds among those that are left.
 
 ## What's only tested
 - Reading the timetable and the options, telling whether a time says its day and which spellings are
   the same name, dropping outcomes of 0%, and finding the flight that `--first` names.
-- That good input gets an answer, and that bad input is refused with the right message.
+- That good input gets an answer, that bad input is refused with the right message, and that a missing
+  walk is asked for.
 - That `--full` gives just the answer that deleting the flight's line would, below the heading, and
   asks for the same walks.
 - The order of the warnings, and that the rest of the answer is word for word the same without them.
