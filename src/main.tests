@@ -947,6 +947,77 @@ test "--help lists --full" with scenarios {
   })
 }
 
+test "after midnight, tonight ends at that morning's 03:00" with scenarios {
+  flights = """
+    flight N A/1 00:40+0 00:55 Z/1 02:00 +0=50% cancelled=50%
+    flight M A/1 21:00 21:15 Z/1 23:00 +0=100%
+    """
+  expected = """
+    From A/1 at 00:10 to Z by 02:30
+    Left out as tomorrow's: 1 flight closing after 03:00
+
+    Book N: on time 50.00%, overnight 50.00%.
+
+    First flight  Gate  Closes  Departs  To  Due    On time   Late  Overnight
+    N             1     00:40   00:55    Z   02:00   50.00%  0.00%     50.00%
+
+    Fallback card for N
+    Flight  If it          Chance  Then            Gate  Closes  Walk  On time  Overnight
+    N       lands Z 02:00     50%  arrive on time
+            is cancelled      50%  stay overnight
+
+    Arrivals with N
+    Time       Chance  By then
+    02:00      50.00%   50.00%  on time
+    overnight  50.00%
+
+    """
+  with_tool(() => {
+    expect answer_for("- --from A/1 --at 00:10+0 --to Z --by 02:30", flights) == expected
+  })
+}
+
+test "after 03:00, tonight ends at the next 03:00, on any day" with scenarios {
+  flights = """
+    flight N A/1 05:00+1 05:15+1 Z/1 07:00+1 +0=80% cancelled=20%
+    flight M A/1 03:00+2 03:15+2 Z/1 05:00+2 +0=50% cancelled=50%
+    flight L A/1 03:01+2 03:20+2 Z/1 05:05+2 +0=100%
+    """
+  expected = """
+    From A/1 at 03:01+1 to Z by 09:00+1
+    Left out as tomorrow's: 1 flight closing after 03:00+2
+
+    Book N: on time 80.00%, overnight 10.00%.
+
+    First flight  Gate  Closes   Departs  To  Due      On time    Late  Overnight
+    N             1     05:00+1  05:15+1  Z   07:00+1   80.00%  10.00%     10.00%
+    M             1     03:00+2  03:15+2  Z   05:00+2    0.00%  50.00%     50.00%
+
+    Fallback card for N
+    Flight  If it            Chance  Then            Gate  Closes    Walk  On time  Overnight
+    N       lands Z 07:00+1     80%  arrive on time
+            is cancelled        20%  take M          A/1   03:00+2  0 min    0.00%     50.00%
+    M       lands Z 05:00+2     50%  arrive late
+            is cancelled        50%  stay overnight
+
+    Arrivals with N
+    Time       Chance  By then
+    07:00+1    80.00%   80.00%  on time
+    05:00+2    10.00%   90.00%  late
+    overnight  10.00%
+
+    """
+  with_tool(() => {
+    expect answer_for("- --from A/1 --at 03:01+1 --to Z --by 09:00+1", flights) == expected
+  })
+}
+
+test "--help says when tonight ends" with scenarios {
+  with_tool(() => {
+    expect run_command("--help").stdout.contains("the first 03:00 at or after --at")
+  })
+}
+
 fn answer_for(arguments: Str, timetable_text: Str) -> Text {
   result = run_command(arguments, input: timetable_text)
   expect result.exit_code == 0
