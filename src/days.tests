@@ -35,6 +35,7 @@ pub data Day {
   last_boarding: Int,
   full: List<Text> = [],  // as the desk names them, in any order and maybe twice
   is_exact: Bool = true,
+  gives_last_boarding: Bool = true,
 }
 
 pub fn airport_of(gate: Int) -> Int { gate / gates_per_airport }
@@ -154,22 +155,51 @@ pub fn Day.with_full_flights(self, seed: u64) -> Day {
   Day { ..self, full }
 }
 
+// Moves every time by the same number of minutes.
+pub fn Day.starting_at(self, start: Int) -> Day {
+  shift = start - @start
+  services = @services.map(service => Service {
+    ..service,
+    closes: service.closes + shift,
+    departs: service.departs + shift,
+    due: service.due + shift,
+  })
+
+  Day {
+    ..self,
+    services,
+    start,
+    deadline: @deadline + shift,
+    last_boarding: @last_boarding + shift,
+  }
+}
+
+// Leaves the option out, so tonight lasts until the clock shows 03:00.
+pub fn Day.without_last_boarding(self) -> Day {
+  var minute = @start
+  while not clock(minute).starts_with("03:00") { minute += 1 }
+  Day { ..self, last_boarding: minute, gives_last_boarding: false }
+}
+
 fn random_walk(edit rng: Rng, low: Int, high: Int) -> Walk {
   (from, to) = if rng.chance(0.5) { (low, high) } else { (high, low) }
   Walk { from, to, minutes: rng.below(3) }
 }
 
 pub fn clock(minute: Int) -> Text {
-  (hour, mark) = if minute < 24 * 60 { (minute / 60, "") } else { (minute / 60 - 24, "+1") }
-  "{hour.zero_pad(2)}:{(minute % 60).zero_pad(2)}{mark}"
+  mark = if minute < 24 * 60 { "" } else { "+{minute / (24 * 60)}" }
+  "{(minute / 60 % 24).zero_pad(2)}:{(minute % 60).zero_pad(2)}{mark}"
 }
+
+// A start or a closing time has to say its day until 03:00.
+fn typed_clock(minute: Int) -> Text { "{clock(minute)}{if minute <= 3 * 60 { "+0" } else { "" }}" }
 
 pub fn airport_name(gate: Int) -> Text { "P{airport_of(gate)}" }
 pub fn short_name(gate: Int) -> Text { "G{gate % gates_per_airport}" }
 pub fn gate_name(gate: Int) -> Text { "{airport_name(gate)}/{short_name(gate)}" }
 
 fn Service.line(self) -> Text {
-  var line = "flight {@name} {gate_name(@from)} {clock(@closes)} {clock(@departs)}"
+  var line = "flight {@name} {gate_name(@from)} {typed_clock(@closes)} {clock(@departs)}"
   line.add(" {gate_name(@to)} {clock(@due)}")
   for case in @cases.sorted_by(case => case.millionths) {
     fate = if case.delay is some(delay) {
@@ -198,7 +228,8 @@ pub fn Day.text(self) -> Text {
 }
 
 pub fn Day.arguments(self) -> Text {
-  "- --from {gate_name(0)} --at {clock(@start)} --to P{destination} --by {clock(@deadline)}"
-    + " --last-boarding {clock(@last_boarding)}{if @is_exact { " --exact" } else { "" }}"
+  "- --from {gate_name(0)} --at {typed_clock(@start)} --to P{destination} --by {clock(@deadline)}"
+    + (if @gives_last_boarding { " --last-boarding {clock(@last_boarding)}" } else { "" })
+    + (if @is_exact { " --exact" } else { "" })
     + @full.map(name => " --full {name}").join("")
 }

@@ -1306,3 +1306,26 @@ test "at every minute, the day is asked for until 03:00, and is otherwise as typ
     }
   )
 }
+
+// Returns the words of a card's answer and of a handout's, with no day on any time.
+fn words_without_days(day: days.Day) -> List<Text> {
+  var output =
+    ["", "--handout"].map(option => answer_for("{day.arguments()} {option}", day.text())).join("")
+  for count in 1..=3 { output = output.replace("+{count}", "") }
+  output.words().map(word => Text(word))
+}
+
+// Half of these days start so near 03:00 that tonight's end falls among their flights.
+test "without --last-boarding, answers match the models, and a day later too" with scenarios {
+  set_time_limit(120s)
+  with_tool(
+    () => for seed in 0..200 {
+      start = if seed % 2 == 0 { 3 * 60 + 2 - seed / 2 % 17 } else { seed * 13 }
+      day = days.random_day(u64(seed)).starting_at(start).without_last_boarding()
+      later = day.starting_at(start + 24 * 60)
+      expect words_without_days(later) == words_without_days(day)
+      check_answers(day)
+      check_answers(later)
+    }
+  )
+}
