@@ -18,6 +18,7 @@ None.
 12. Wherever the card has a row, the handout gives the same advice and odds.
 13. I'm never sent to a flight that the desk has said is full, and my odds never count on one.
 14. My advice is the best among the flights that are left.
+15. Unless I give `--last-boarding`, writing every time a day later changes none of my odds or advice.
 
 ## Other rules
 - All times are on one clock, whatever the time zone.
@@ -40,4 +41,4 @@ None.
 - A starting gate or a destination that the timetable never names is refused as a likely typing mistake. So is a deadline or a last boarding that's before the start.
 - A flight may land early, but not before it departs. An outcome with a chance of 0% is ignored.
 - A handout's "Take" line gives just the flight and its odds, even if it can't meet the deadline or `--first` names a dead end.
-- The clock ends at 04:15+2982616. With that very deadline no landing can be late, so a handout has no `arrive late` row.
+- The clock ends at 04:15+2982616. With that very deadline no landing can be late, so a handout has no `arrive late` row. For a start after that day's 03:00, tonight ends with the clock.

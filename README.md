@@ -33,10 +33,15 @@ follows it. "Overnight" means stranded, with no flight left tonight that could g
 | `--first FLIGHT` | prints the card and the arrivals, or the handout, for that first flight, in place of the best one |
 | `--full FLIGHT` | leaves out a flight that has no seat for this passenger. Give it once for each |
 | `--exact` | prints every digit. Rounded figures may not add up to 100.00%, but these do |
-| `--last-boarding TIME` | leaves out flights whose gates close later, as tomorrow's. The default is `03:00+1` |
+| `--last-boarding TIME` | leaves out flights whose gates close later, as tomorrow's. The default is the first 03:00 at or after `--at` |
 
 The timetable may be `-`, for standard input. The exit code is 0 for an answer, even "stay
 overnight", 2 for a mistake in the timetable or the options, and 3 if the output was lost.
+
+## When tonight ends
+Without `--last-boarding`, tonight ends at the first 03:00 at or after the start. That's `03:00+1` for
+`--at 22:00`, `03:00` for `--at 00:10+0`, and `03:00+2` for `--at 04:00+1`. So writing every time a day
+later changes no odds or advice. A start at 03:00 sharp has no flights left tonight.
 
 ## A handout
 The card has rows only for the listed delays, and planes don't land on those. With `--handout`, the
@@ -173,6 +178,8 @@ They share three limits:
 13. **No full flight.** A flight that `--full` names is never advised, listed as a first flight, or on
     a card or a handout. So by rule 5, no odds count on one.
 14. **The best of the rest.** No other flight counts as full, and rule 4 holds among those that are left.
+15. **When tonight ends.** It's at `--last-boarding`, or without that at the first 03:00 at or after
+    the start, on whatever day. That the whole answer is the same a day later is only tested.
 
 ## What's only tested
 - Reading the timetable and the options, telling whether a time says its day and which spellings are

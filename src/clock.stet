@@ -18,6 +18,22 @@ pub fn Time.plus(self, minutes: Int) -> Time? {
   Time { minutes: try Minutes.of(try minutes.checked_add(@minutes)) }
 }
 
+// Whether `end` is the first 03:00 at or after `start`, or the clock's last minute if it has none.
+pub spec fn is_night_end(start: Time, end: Time) -> Bool {
+  start.minutes <= end.minutes
+    and (end.minutes % (24 * 60) == 3 * 60 or end.minutes == u32.max_value())
+    and every minute in start.minutes..end.minutes { minute % (24 * 60) != 3 * 60 }
+}
+
+// Returns when tonight ends, for a passenger who starts at this time. The clock's last night is cut
+// short, which leaves out no flight.
+pub fn Time.night_end(self) -> Time {
+  claim is_night_end(self, result)
+
+  wait = (small_hours_end - @minutes).floor_mod(minutes_per_day)
+  @plus(wait) else Time { minutes: u32.max_value() }
+}
+
 pub Time is Shown {
   fn text(self) -> Text {
     days = @minutes / minutes_per_day

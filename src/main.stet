@@ -16,15 +16,16 @@ import ./unused_gates
 // Works out a passenger's odds of arriving tonight, and recommends a first flight.
 data Options {
   timetable: cli.FileOrDash,
-  from: Gate,  // where the passenger is, such as BOS/A1
+  from: Gate,     // where the passenger is, such as BOS/A1
   at: TypedTime,  // when they can set off from there, such as 15:30 or 00:10+1
-  to: Text,  // the airport that they're going to
-  by: Time,  // their deadline, such as 23:00 or 01:30+1
-  last_boarding: Time = Time { minutes: 27 * 60 },  // a gate that closes later is tomorrow's
-  first: Text?,  // print the card for this first flight, in place of the best one
+  to: Text,       // the airport that they're going to
+  by: Time,       // their deadline, such as 23:00 or 01:30+1
+  // a gate that closes later is tomorrow's (the first 03:00 at or after --at by default)
+  last_boarding: Time?,
+  first: Text?,      // print the card for this first flight, in place of the best one
   full: List<Text>,  // leave out this flight, which has no seat for the passenger
-  exact: Bool,  // print every digit of each chance
-  handout: Bool,  // print just a sheet to take along, with advice for any landing time
+  exact: Bool,       // print every digit of each chance
+  handout: Bool,     // print just a sheet to take along, with advice for any landing time
 }
 
 Options is cli.Cli {
@@ -57,13 +58,14 @@ fn trip_from(options: Options, schedule: Timetable) -> Trip {
   }
 
   if options.by.minutes < start.minutes { fail before_start("--by") }
-  if options.last_boarding.minutes < start.minutes { fail before_start("--last-boarding") }
+  last_boarding = options.last_boarding else start.night_end()
+  if last_boarding.minutes < start.minutes { fail before_start("--last-boarding") }
 
   Trip {
     start: Whereabouts { gate: options.from, time: start },
     destination,
     deadline: options.by,
-    last_boarding: options.last_boarding,
+    last_boarding,
     full: full_flights(options.full, schedule),
   }
 }
@@ -120,9 +122,18 @@ fn answer(options: Options, text: Str) -> Text {
     last parse.parse_timetable returned parsed
       and identical(schedule, parsed)
       and (trip.start.gate, trip.start.time) == (options.from, options.at.time)
-      and (trip.deadline, trip.last_boarding) == (options.by, options.last_boarding)
+      and trip.deadline == options.by
       and trip.destination == standard_spelling(options.to)
       and every name: Text { trip.full.has(name) == is_named(name, options.full) }
+  }
+
+  // **Tonight ends at the first 03:00 from the start on,** unless the desk says when.
+  claim before Plan.new(_, trip) {
+    if options.last_boarding is some(given) {
+      trip.last_boarding == given
+    } else {
+      clock.is_night_end(options.at.time, trip.last_boarding)
+    }
   }
 
   // **Nobody is sent to a flight that the desk has said is full,** by anything that's printed.

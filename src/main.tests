@@ -445,28 +445,26 @@ test "+0 is this morning, and is never printed" with scenarios {
     """
   expected = """
     From BOS/A1 at 00:00 to SEA by 02:00
+    Left out as tomorrow's: 1 flight closing after 03:00
 
-    Book A: on time 80.00%, overnight 0.00%.
+    Book A: on time 80.00%, overnight 10.00%.
 
-    First flight  Gate  Closes  Departs  To   Due    On time     Late  Overnight
-    A             A1    00:15   00:30    SEA  01:50   80.00%   20.00%      0.00%
-    B             A1    03:00   03:15    SEA  04:35    0.00%  100.00%      0.00%
-    C             A1    03:01   03:20    SEA  04:40    0.00%  100.00%      0.00%
+    First flight  Gate  Closes  Departs  To   Due    On time    Late  Overnight
+    A             A1    00:15   00:30    SEA  01:50   80.00%  10.00%     10.00%
+    B             A1    03:00   03:15    SEA  04:35    0.00%  50.00%     50.00%
 
     Fallback card for A
     Flight  If it            Chance  Then            Gate    Closes   Walk  On time  Overnight
     A       lands SEA 01:50     80%  arrive on time
-            is cancelled        20%  take B          BOS/A1  03:00   0 min    0.00%      0.00%
+            is cancelled        20%  take B          BOS/A1  03:00   0 min    0.00%     50.00%
     B       lands SEA 04:35     50%  arrive late
-            is cancelled        50%  take C          BOS/A1  03:01   0 min    0.00%      0.00%
-    C       lands SEA 04:40    100%  arrive late
+            is cancelled        50%  stay overnight
 
     Arrivals with A
     Time       Chance  By then
     01:50      80.00%   80.00%  on time
     04:35      10.00%   90.00%  late
-    04:40      10.00%  100.00%  late
-    overnight   0.00%
+    overnight  10.00%
 
     """
   with_tool(() => {
@@ -1015,6 +1013,16 @@ test "after 03:00, tonight ends at the next 03:00, on any day" with scenarios {
 test "--help says when tonight ends" with scenarios {
   with_tool(() => {
     expect run_command("--help").stdout.contains("the first 03:00 at or after --at")
+  })
+}
+
+test "the clock's last night has no 03:00, and leaves out no flight" with scenarios {
+  end = "04:15+2982616"
+  with_tool(() => {
+    expect answer_for(
+      "- --from A/1 --at 03:01+2982616 --to Z --by {end}",
+      "flight N A/1 {end} {end} Z/1 {end} +0=100%",
+    ).contains("\nBook N: on time 100.00%")
   })
 }
 
