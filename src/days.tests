@@ -33,7 +33,8 @@ pub data Day {
   start: Int,
   deadline: Int,
   last_boarding: Int,
-  full: List<Text> = [],  // as the desk names them, in any order and maybe twice
+  full: List<Text> = [],                // as the desk names them, in any order and maybe twice
+  unannounced: Map<Int, Text> = Map(),  // the gates that are called TBA or TBD
   is_exact: Bool = true,
   gives_last_boarding: Bool = true,
 }
@@ -155,6 +156,28 @@ pub fn Day.with_full_flights(self, seed: u64) -> Day {
   Day { ..self, full }
 }
 
+// Calls one of each airport's gates TBA, and another TBD. Every walk is still known.
+pub fn Day.with_unannounced_gates(self, seed: u64) -> Day {
+  var rng = random.new(seed), day = copy self
+  for airport, general in @airport_walks {
+    first = rng.below(flight_gates)
+    for at, name in ["TBA", "TBD"] {
+      gate = gates_per_airport * airport + (first + at) % flight_gates
+      day.unannounced[gate] = name
+      if general is none and not @walks.any(walk => walk.from == gate and walk.to == gate) {
+        day.walks.push(random_walk(edit rng, gate, gate))
+      }
+    }
+  }
+
+  day
+}
+
+// Whether a passenger who's at one of these gates is sure to be at the other.
+pub fn Day.is_one_spot(self, from: Int, to: Int) -> Bool {
+  from == to and not @unannounced.has(from)
+}
+
 // Moves every time by the same number of minutes.
 pub fn Day.starting_at(self, start: Int) -> Day {
   shift = start - @start
@@ -195,12 +218,16 @@ pub fn clock(minute: Int) -> Text {
 fn typed_clock(minute: Int) -> Text { "{clock(minute)}{if minute <= 3 * 60 { "+0" } else { "" }}" }
 
 pub fn airport_name(gate: Int) -> Text { "P{airport_of(gate)}" }
-pub fn short_name(gate: Int) -> Text { "G{gate % gates_per_airport}" }
-pub fn gate_name(gate: Int) -> Text { "{airport_name(gate)}/{short_name(gate)}" }
 
-fn Service.line(self) -> Text {
-  var line = "flight {@name} {gate_name(@from)} {typed_clock(@closes)} {clock(@departs)}"
-  line.add(" {gate_name(@to)} {clock(@due)}")
+pub fn Day.short_name(self, gate: Int) -> Text {
+  @unannounced.get(gate) else "G{gate % gates_per_airport}"
+}
+
+pub fn Day.gate_name(self, gate: Int) -> Text { "{airport_name(gate)}/{@short_name(gate)}" }
+
+fn Service.line(self, day: Day) -> Text {
+  var line = "flight {@name} {day.gate_name(@from)} {typed_clock(@closes)} {clock(@departs)}"
+  line.add(" {day.gate_name(@to)} {clock(@due)}")
   for case in @cases.sorted_by(case => case.millionths) {
     fate = if case.delay is some(delay) {
       "{if delay >= 0 { "+" } else { "" }}{delay}"
@@ -215,9 +242,9 @@ fn Service.line(self) -> Text {
 }
 
 pub fn Day.text(self) -> Text {
-  var lines = @services.map(service => service.line())
+  var lines = @services.map(service => service.line(self))
   for walk in @walks {
-    lines.push("walk {gate_name(walk.from)} {gate_name(walk.to)} {walk.minutes}")
+    lines.push("walk {@gate_name(walk.from)} {@gate_name(walk.to)} {walk.minutes}")
   }
 
   for airport, walk in @airport_walks {
@@ -228,7 +255,7 @@ pub fn Day.text(self) -> Text {
 }
 
 pub fn Day.arguments(self) -> Text {
-  "- --from {gate_name(0)} --at {typed_clock(@start)} --to P{destination} --by {clock(@deadline)}"
+  "- --from {@gate_name(0)} --at {typed_clock(@start)} --to P{destination} --by {clock(@deadline)}"
     + (if @gives_last_boarding { " --last-boarding {clock(@last_boarding)}" } else { "" })
     + (if @is_exact { " --exact" } else { "" })
     + @full.map(name => " --full {name}").join("")

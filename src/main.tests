@@ -1162,18 +1162,18 @@ test "stray walks get just the model's warnings, and change nothing else" with s
 fn check_missing_walk(day: days.Day, walk: days.Walk) {
   others = days.Day { ..day, walks: day.walks.filter(other => other != walk) }.text()
   result = run_command(day.arguments(), input: others)
-  (from, to) = (days.gate_name(walk.from), days.gate_name(walk.to))
+  (from, to) = (day.gate_name(walk.from), day.gate_name(walk.to))
   if result.exit_code == 0 {
     for minutes in [0, 60] {
       expect answer_for(day.arguments(), "{others}\nwalk {from} {to} {minutes}") == result.stdout
     }
   } else {
-    expect asks_for(result, walk)
+    expect asks_for(result, day, walk)
   }
 }
 
-fn asks_for(result: CommandResult, walk: days.Walk) -> Bool {
-  (from, to) = (days.gate_name(walk.from), days.gate_name(walk.to))
+fn asks_for(result: CommandResult, day: days.Day, walk: days.Walk) -> Bool {
+  (from, to) = (day.gate_name(walk.from), day.gate_name(walk.to))
   instead = "\"walk {days.airport_name(walk.from)} MINUTES\""
   ["{from} {to}", "{to} {from}"].any(gates => {
     result == refusal("the timetable needs a line \"walk {gates} MINUTES\" or {instead}")
@@ -1184,7 +1184,8 @@ fn asks_for(result: CommandResult, walk: days.Walk) -> Bool {
 // stays, since it may be all that names the starting gate.
 fn removable_walks(day: days.Day) -> List<days.Walk> {
   day.walks
-    .filter(walk => walk.from != walk.to and max(walk.from, walk.to) > 1)
+    .filter(walk => not day.is_one_spot(walk.from, walk.to))
+    .filter(walk => not [(0, 1), (1, 0)].has((walk.from, walk.to)))
     .filter(walk => day.airport_walks[days.airport_of(walk.from)] is none)
 }
 
@@ -1233,7 +1234,7 @@ fn check_handout_without(day: days.Day, walk: days.Walk) {
   if with_card.exit_code != 0 {
     expect result == with_card
   } else if model.recommended(day) is some(first) and model.handout_takes(shortest, first, walk) {
-    expect asks_for(result, walk)
+    expect asks_for(result, day, walk)
   } else {
     expect result == run_command("{day.arguments()} --handout", input: day.text())
   }
@@ -1411,6 +1412,21 @@ test "without --last-boarding, answers match the models, and a day later too" wi
       expect words_without_days(later) == words_without_days(day)
       check_answers(day)
       check_answers(later)
+    }
+  )
+}
+
+test "with unannounced gates, answers match the models, and no walk is guessed" with scenarios {
+  set_time_limit(120s)
+  with_tool(
+    () => for seed in 0..200 {
+      day = days.random_day(u64(seed)).with_stray_walks(u64(seed)).with_unannounced_gates(u64(seed))
+      check_answers(day)
+      check_handouts(day)
+      for walk in removable_walks(day).filter(walk => walk.from == walk.to) {
+        check_missing_walk(day, walk)
+        check_handout_without(day, walk)
+      }
     }
   )
 }

@@ -4,7 +4,7 @@
 // A chance is a whole number of `one`ths, since a journey has no more than `max_flights` flights.
 import big { Integer }
 import ./days {
-  Case, Day, Service, airport_name, airport_of, clock, destination, gate_name, max_flights, million,
+  Case, Day, Service, airport_name, airport_of, clock, destination, max_flights, million,
 }
 
 const zero = Integer.from_int(0)
@@ -23,7 +23,7 @@ fn Day.walk(self, from: Int, to: Int) -> Int {
     if [(from, to), (to, from)].has((walk.from, walk.to)) { return walk.minutes }
   }
 
-  if from == to {
+  if @is_one_spot(from, to) {
     0
   } else {
     @airport_walks[airport_of(from)] else panic("every walk is known")
@@ -154,7 +154,7 @@ pub fn check_first_flights(day: Day, output: Str) {
   expected = day.choices(0, day.start).map(choice => {
     Choice { service, outlook } = choice
     chances = [outlook.on_time, outlook.late(), outlook.overnight()]
-    "{service.name} {days.short_name(service.from)} {clock(service.closes)}"
+    "{service.name} {day.short_name(service.from)} {clock(service.closes)}"
       + " {clock(service.departs)} {airport_name(service.to)} {clock(service.due)}"
       + " {chances.map(chance => day.percent(chance)).join(" ")}"
   })
@@ -198,7 +198,7 @@ fn Day.card_lines(self, first: Str) -> List<Text> {
 fn Day.advice_text(self, gate: Int, minute: Int, advice: Choice?) -> Text {
   if airport_of(gate) == destination { return "arrive {@punctuality(minute)}" }
   Choice { service, outlook } = advice else return "stay overnight"
-  "take {service.name} {gate_name(service.from)} {clock(service.closes)}"
+  "take {service.name} {@gate_name(service.from)} {clock(service.closes)}"
     + " {@walk(gate, service.from)} min {@percent(outlook.on_time)} {@percent(outlook.overnight())}"
 }
 
@@ -226,15 +226,15 @@ fn Day.has_line(self, from: Int, to: Int) -> Bool {
 }
 
 fn Day.warnings(self, taken: [(Int, Int)]) -> List<Text> {
-  general = taken.filter(((from, to)) => from != to and not @has_line(from, to))
+  general = taken.filter(((from, to)) => not @is_one_spot(from, to) and not @has_line(from, to))
   Set.of(@walks.flat_map(walk => [walk.from, walk.to]))
     .keys()
     .filter(
       gate => gate != 0 and @services.all(service => service.from != gate and service.to != gate)
     )
     .filter(gate => general.any(((from, to)) => @has_line(gate, from) or @has_line(gate, to)))
-    .sorted_by(gate => (airport_name(gate), days.short_name(gate)))
-    .map(gate => "Check the walks: no flight uses {gate_name(gate)}")
+    .sorted_by(gate => (airport_name(gate), @short_name(gate)))
+    .map(gate => "Check the walks: no flight uses {@gate_name(gate)}")
 }
 
 // After the route and any "Left out" lines, the heading has just the warnings for these walks.
@@ -316,7 +316,7 @@ pub fn check_handout(day: Day, first: Service, output: Str) {
   check_heading(day, sheet.taken, output)
   outlook = day.best_with(first)
   expect table_lines(output, "Take", 0) == [
-    "Take {first.name} at {gate_name(first.from)} (closes {clock(first.closes)},"
+    "Take {first.name} at {day.gate_name(first.from)} (closes {clock(first.closes)},"
       + " walk {day.walk(0, first.from)} min): on time {day.percent(outlook.on_time)},"
       + " overnight {day.percent(outlook.overnight())}.",
     "Landing times are when you're off the plane.",

@@ -98,6 +98,14 @@ pub spec fn stated_walk(walks: Walks, from: Gate, to: Gate) -> Minutes? {
 pub fn Walks.minutes(self, from: Gate, to: Gate) -> Minutes? {
   claim result == stated_walk(self, from, to)
 
+  // **Nobody is taken to be at their gate because neither was announced.** Only a line says how
+  // far.
+  claim if from.name is "TBA" | "TBD" and result is some(minutes) {
+    @between.get((from, to)) == minutes
+      or @between.get((to, from)) == minutes
+      or @by_airport.get(from.airport) == minutes
+  }
+
   if @between.get((from, to)) is some(minutes) { return minutes }
   if @between.get((to, from)) is some(minutes) { return minutes }
   if from == to { 0 } else { @by_airport.get(from.airport) }
