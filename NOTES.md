@@ -19,6 +19,7 @@ None.
 13. I'm never sent to a flight that the desk has said is full, and my odds never count on one.
 14. My advice is the best among the flights that are left.
 15. Unless I give `--last-boarding`, writing every time a day later changes none of my odds or advice.
+16. I'm never assumed to be at my next gate just because both gates are TBA or both are TBD.
 
 ## Other rules
 - All times are on one clock, whatever the time zone.
@@ -34,7 +35,7 @@ None.
 - Every first flight that can be caught is listed, even a dead end, but one with no chance of arriving is never advised.
 - A flight with `cancelled=100%` can't be caught, so it's never listed or advised.
 - The journey ends at the first landing at the destination airport, with no walk.
-- Staying at one gate takes no time, unless a walk from that gate to itself is given. Walks aren't chained through a third gate, and there are none between airports.
+- Staying at one gate takes no time, unless it's named TBA or TBD, or a walk from that gate to itself is given. Walks aren't chained through a third gate, and there are none between airports.
 - A missing walk is asked for one at a time, and may be one that this passenger can't get to.
 - Names ignore case, invisible characters and how an accent was typed, and are printed in capitals. The accents themselves count, even the dot on a Turkish İ. Each flight needs a name of its own, even two legs with one flight number.
 - A line, and any comment on it, ends at any of Unicode's line breaks, even a CR by itself.

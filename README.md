@@ -95,6 +95,14 @@ ordered character by character, so F10 is before F9:
 - Walks aren't chained, so a short cut needs a line of its own. If DESK to A1 takes 2 minutes and A1
   to A2 takes 3, DESK to A2 still takes the airport's walk until you add `walk BOS/DESK BOS/A2 5`.
 
+### A gate that isn't announced
+A gate named TBA or TBD, in any case, may be anywhere. So the walk from `H/TBA` to `H/TBA` is the
+airport's general walk, unless a line gives that very walk, as `walk H/TBA H/TBA 5` does. With neither,
+the command asks for it. That also holds at the start and after a cancellation, and it counts as a
+general walk for the warning below.
+
+Any other placeholder, such as `TBC`, `?` or `TBA1`, is taken for one real gate, with no walk to itself.
+
 ### A mistyped gate
 `walk ORD/B02 ORD/C7 40`, typed for B2, leaves B2 with the airport's general walk, as in `walk ORD 10`,
 which may be too short. One list of walks serves every day, so the line isn't refused, and the gate
@@ -180,6 +188,8 @@ They share three limits:
 14. **The best of the rest.** No other flight counts as full, and rule 4 holds among those that are left.
 15. **When tonight ends.** It's at `--last-boarding`, or without that at the first 03:00 at or after
     the start, on whatever day. That the whole answer is the same a day later is only tested.
+16. **An unannounced gate may be anywhere.** The walk from a gate named TBA or TBD to itself is the one
+    on its own line, or else the airport's general walk. It's never just taken to be 0 minutes.
 
 ## What's only tested
 - Reading the timetable and the options, telling whether a time says its day and which spellings are

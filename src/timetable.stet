@@ -70,6 +70,10 @@ pub Gate is FromText {
   }
 }
 
+// Whether a passenger who's at one gate is sure to be at the other. A gate that hasn't been
+// announced may be anywhere, so two with the same name may be far apart.
+fn is_same_spot(from: Gate, to: Gate) -> Bool { from == to and from.name is not "TBA" | "TBD" }
+
 // Whether a flight has any chance of flying. If not, it's already cancelled.
 pub spec fn may_fly(flight: Flight) -> Bool {
   any outcome in flight.outcomes { outcome.fate is :lands(_) and outcome.weight > 0 }
@@ -90,7 +94,8 @@ pub fn Flight.leaves(self, fate: Fate) -> Whereabouts {
 // How long the timetable says that a walk takes. A line for the two gates comes first, whichever
 // way round it's written, and even if they're the same gate.
 pub spec fn stated_walk(walks: Walks, from: Gate, to: Gate) -> Minutes? {
-  unlisted: Minutes? = if from == to { 0 } else { walks.by_airport.get(from.airport) }
+  stays_put = from == to and from.name != "TBA" and from.name != "TBD"
+  unlisted: Minutes? = if stays_put { 0 } else { walks.by_airport.get(from.airport) }
   walks.between.get((from, to)) else walks.between.get((to, from)) else unlisted
 }
 
@@ -108,14 +113,14 @@ pub fn Walks.minutes(self, from: Gate, to: Gate) -> Minutes? {
 
   if @between.get((from, to)) is some(minutes) { return minutes }
   if @between.get((to, from)) is some(minutes) { return minutes }
-  if from == to { 0 } else { @by_airport.get(from.airport) }
+  if is_same_spot(from, to) { 0 } else { @by_airport.get(from.airport) }
 }
 
 // Whether only the airport's general walk can say how long this one takes.
 pub fn Walks.is_general(self, from: Gate, to: Gate) -> Bool {
   claim result == (stated_walk(Walks { between: @between }, from, to) is none)
 
-  from != to and not @between.has((from, to)) and not @between.has((to, from))
+  not is_same_spot(from, to) and not @between.has((from, to)) and not @between.has((to, from))
 }
 
 // Whether a passenger is at the flight's airport, and would reach its gate before that closes.
