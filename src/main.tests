@@ -210,8 +210,9 @@ test "tonight ends at 03:00, and the bad news is only about tonight's flights" w
     """
   trip = "- --from A/1 --at 22:00 --to Z --by 09:00+1"
   with_tool(() => {
-    expect answer_for(trip, flights).lines()[1..4] == [
+    expect answer_for(trip, flights).lines()[1..5] == [
       "Left out as tomorrow's: 1 flight closing after 03:00+1",
+      "A later flight may meet the deadline: try --last-boarding 09:00+1",
       "",
       "No flight tonight can meet the deadline. Book SLOW: on time 0.00%, overnight 0.00%.",
     ]
@@ -1100,6 +1101,63 @@ test "a walk between two unannounced gates is asked for if nothing gives it" wit
     expect run_command("- --from A/1 --at 09:00 --to Z --by 14:00", input: flights) == refusal(
       "the timetable needs a line \"walk H/{gate} H/{gate} MINUTES\" or \"walk H MINUTES\""
     )
+  })
+}
+
+test "a flight of tomorrow's that may meet the deadline is pointed out" with scenarios {
+  flights = """
+    flight N A/1 03:15+1 03:30+1 Z/1 05:00+1 +0=100%
+    """
+  expected = """
+    From A/1 at 22:00 to Z by 05:00+1
+    Left out as tomorrow's: 1 flight closing after 03:00+1
+    A later flight may meet the deadline: try --last-boarding 05:00+1
+
+    No flight can get to Z tonight. Stay overnight.
+
+    """
+  with_tool(() => {
+    expect answer_for("- --from A/1 --at 22:00 --to Z --by 05:00+1", flights) == expected
+    expect answer_for(
+      "- --from A/1 --at 22:00 --to Z --by 05:00+1 --last-boarding 05:00+1",
+      flights,
+    ).contains("+1\n\nBook N: on time 100.00%")
+  })
+}
+
+test "one that's full, cancelled, late or going elsewhere isn't pointed out" with scenarios {
+  flights = """
+    flight G A/1 22:30 22:45 Z/1 23:55 +0=60% cancelled=40%
+    flight FULL A/1 03:15+1 03:30+1 Z/1 05:00+1 +0=100%
+    flight OFF A/1 03:20+1 03:35+1 Z/1 05:05+1 cancelled=100%
+    flight LATE A/1 04:15+1 04:30+1 Z/1 06:01+1 -10=0% +0=100%
+    flight AWAY A/1 03:25+1 03:40+1 M/1 04:30+1 +0=100%
+    walk M 10
+    """
+  expected = """
+    From A/1 at 22:00 to Z by 06:00+1
+    Left out as full: FULL
+    Left out as tomorrow's: 4 flights closing after 03:00+1
+
+    Book G: on time 60.00%, overnight 40.00%.
+
+    First flight  Gate  Closes  Departs  To  Due    On time   Late  Overnight
+    G             1     22:30   22:45    Z   23:55   60.00%  0.00%     40.00%
+
+    Fallback card for G
+    Flight  If it          Chance  Then            Gate  Closes  Walk  On time  Overnight
+    G       lands Z 23:55     60%  arrive on time
+            is cancelled      40%  stay overnight
+
+    Arrivals with G
+    Time       Chance  By then
+    23:55      60.00%   60.00%  on time
+    overnight  40.00%
+
+    """
+  with_tool(() => {
+    expect answer_for("- --from A/1 --at 22:00 --to Z --by 06:00+1 --full FULL", flights)
+      == expected
   })
 }
 
