@@ -1400,8 +1400,15 @@ fn check_left_out(day: days.Day) {
   expect after_full.starts_with("Left out as tomorrow's: {left_out} flight") == (left_out > 0)
 
   // If some flight could be on time, then any bad news has to say that it's only about tonight.
-  if model.can_be_on_time(days.Day { ..day, last_boarding: 48 * 60 }) {
+  best = model.on_time_chance(days.Day { ..day, last_boarding: 48 * 60 })
+  if not best.is_zero() {
     expect lines.all(line => not line.starts_with("No flight") or line.contains("tonight"))
+  }
+
+  // If a later --last-boarding would help, the desk is told of one that does as well as any.
+  if model.on_time_chance(day) != best {
+    expect lines.any(line => line.ends_with(": try --last-boarding {days.clock(day.deadline)}"))
+    expect model.on_time_chance(days.Day { ..day, last_boarding: day.deadline }) == best
   }
 }
 
@@ -1411,7 +1418,10 @@ test "an answer owns up to the flights that it leaves out as tomorrow's" with sc
     () => for seed in 0..300 {
       day = days.random_day(u64(seed))
       for minutes in 0..10 {
-        check_left_out(days.Day { ..day, last_boarding: day.start + minutes })
+        short_day = days.Day { ..day, last_boarding: day.start + minutes }
+        check_left_out(short_day)
+        output = answer_for(short_day.arguments(), short_day.text())
+        model.check_warnings(short_day, model.recommended(short_day), output)
       }
     }
   )

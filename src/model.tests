@@ -148,7 +148,7 @@ fn table_lines(output: Str, title: Str, heading_lines: Int) -> List<Text> {
 
 pub fn recommended(day: Day) -> Text? { day.advice(0, day.start)?.service.name }
 
-pub fn can_be_on_time(day: Day) -> Bool { day.best_from(0, day.start).on_time != zero }
+pub fn on_time_chance(day: Day) -> Integer { day.best_from(0, day.start).on_time }
 
 pub fn check_first_flights(day: Day, output: Str) {
   expected = day.choices(0, day.start).map(choice => {
@@ -237,7 +237,20 @@ fn Day.warnings(self, taken: [(Int, Int)]) -> List<Text> {
     .map(gate => "Check the walks: no flight uses {@gate_name(gate)}")
 }
 
-// After the route and any "Left out" lines, the heading has just the warnings for these walks.
+fn Day.later_flight_lines(self) -> List<Text> {
+  may_do = @services
+    .filter(service => service.closes > @last_boarding and not @full.has(service.name))
+    .flat_map(service => service.cases.map(case => service.ending(case)))
+    .any(((gate, minute)) => airport_of(gate) == destination and minute <= @deadline)
+  if may_do {
+    ["A later flight may meet the deadline: try --last-boarding {clock(@deadline)}"]
+  } else {
+    []
+  }
+}
+
+// After the route and any "Left out" lines, the heading has just the lines that this day and these
+// walks call for.
 fn check_heading(day: Day, taken: [(Int, Int)], output: Str) {
   var above = if day.services.any(service => service.closes > day.last_boarding) { 2 } else { 1 }
   full = day.services.map(service => service.name).filter(name => day.full.has(name))
@@ -246,7 +259,7 @@ fn check_heading(day: Day, taken: [(Int, Int)], output: Str) {
     above += 1
   }
 
-  expect table_lines(output, "From", above) == day.warnings(taken)
+  expect table_lines(output, "From", above) == day.later_flight_lines() + day.warnings(taken)
 }
 
 pub fn check_warnings(day: Day, first: Text?, output: Str) {
