@@ -20,13 +20,13 @@ None.
 14. My advice is the best among the flights that are left.
 15. Unless I give `--last-boarding`, writing every time a day later changes none of my odds or advice.
 16. I'm never assumed to be at my next gate just because both gates are TBA or both are TBD.
+17. If a later `--last-boarding` would raise my best chance of being on time, I'm told so.
 
 ## Other rules
 - All times are on one clock, whatever the time zone.
 - A late flight doesn't hold its gate. A delay moves only the landing.
 - A cancellation is learned at that flight's gate, as it closes. Any flight that closed meanwhile is gone.
 - Overnight means stranded: no flight of tonight's can still get the passenger there. An arrival after the deadline is late, even by a day.
-- A late deadline doesn't lengthen tonight. Only `--last-boarding` does.
 - Landing exactly at the deadline is on time.
 - Best means likeliest to be on time, even if another flight is far less likely to strand the passenger.
 - Flights with the same chance of being on time are ranked by the lower overnight chance, then the earlier average arrival, then fewer flights tried on average, then the earlier gate closing, then the name. The order of the timetable's lines never matters.

@@ -43,6 +43,15 @@ Without `--last-boarding`, tonight ends at the first 03:00 at or after the start
 `--at 22:00`, `03:00` for `--at 00:10+0`, and `03:00+2` for `--at 04:00+1`. So writing every time a day
 later changes no odds or advice. A start at 03:00 sharp has no flights left tonight.
 
+A late deadline doesn't lengthen tonight. But if a flight that's left out as tomorrow's isn't full, and
+has some chance of landing at the destination by the deadline, the heading says how to count it:
+
+    Left out as tomorrow's: 1 flight closing after 03:00+1
+    A later flight may meet the deadline: try --last-boarding 06:00+1
+
+The time is the deadline. The line is there even if the passenger couldn't reach that flight, and even
+on a handout or with "Stay overnight". It never changes the odds, the advice or the exit code.
+
 ## A handout
 The card has rows only for the listed delays, and planes don't land on those. With `--handout`, the
 heading is followed by this, in place of everything else:

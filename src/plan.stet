@@ -3,7 +3,7 @@ import big { power }
 import ./board { Board, Offer, first_usable }
 import ./chance { certain }
 import ./clock { Time }
-import ./odds { Branch, Ending, Odds, average, can_arrive, is_no_worse }
+import ./odds { Branch, Ending, Odds, average, can_arrive, is_no_worse, is_on_time }
 import ./timetable {
   Fate, Flight, Outcome, Timetable, Walk, Walks, Whereabouts, has_time, has_unique_names, may_fly,
 }
@@ -120,6 +120,19 @@ pub fn Advice.walk_after(self, flight: Flight, fate: Fate) -> Walk? {
 
 pub fn Trip.is_tomorrow(self, flight: Flight) -> Bool {
   flight.closes.minutes > @last_boarding.minutes
+}
+
+// Whether a flight that's left out as tomorrow's has a seat, and might land at the destination on
+// time. It may be one that the passenger can't reach.
+pub fn Trip.may_gain_by_boarding_later(self, flights: [Flight]) -> Bool {
+  flights.any(flight => {
+    @is_tomorrow(flight)
+      and not @full.has(flight.name)
+      and flight.to.airport == @destination
+      and flight.outcomes.any(outcome => {
+        outcome.fate is :lands(time) and outcome.weight > 0 and is_on_time(time, @deadline)
+      })
+  })
 }
 
 fn Trip.could_use(self, flight: Flight) -> Bool {

@@ -31,7 +31,12 @@ pub fn heading(trip: Trip, flights: [Flight]) -> Text {
   count = flights.count(flight => trip.is_tomorrow(flight))
   if count == 0 { return text }
   left_out = count.with_noun("flight", "flights")
-  "{text}Left out as tomorrow's: {left_out} closing after {trip.last_boarding}\n"
+  text.add("Left out as tomorrow's: {left_out} closing after {trip.last_boarding}\n")
+  if trip.may_gain_by_boarding_later(flights) {
+    text.add("A later flight may meet the deadline: try --last-boarding {trip.deadline}\n")
+  }
+
+  text
 }
 
 // These lines end the heading.
