@@ -199,6 +199,9 @@ They share three limits:
     the start, on whatever day. That the whole answer is the same a day later is only tested.
 16. **An unannounced gate may be anywhere.** The walk from a gate named TBA or TBD to itself is the one
     on its own line, or else the airport's general walk. It's never just taken to be 0 minutes.
+17. **No later flight goes unmentioned.** Unless a later flight is found that may meet the deadline, no
+    other `--last-boarding` gives any way of choosing flights a better chance of being on time. That the
+    heading then says so, and says so only then, is only tested.
 
 ## What's only tested
 - Reading the timetable and the options, telling whether a time says its day and which spellings are

@@ -25,6 +25,10 @@ spec fn Journey.after(self, flight: Flight, outcome: Outcome) -> Journey {
   Journey { ..self, past: @past + [outcome], here: flight.leaves(outcome.fate), tries: @tries - 1 }
 }
 
+spec fn Journey.boarding_until(self, last_boarding: Time) -> Journey {
+  Journey { ..self, trip: Trip { ..@trip, last_boarding } }
+}
+
 // The chance of an ending, as a count out of `whole(depth)`.
 spec fn Journey.chance(
   self,
@@ -83,4 +87,26 @@ pub proof fn no_strategy_does_better(
   if Plan.new(schedule, trip) returns plan and plan.fits(depth - tries) {
     advice_is_best(plan, journey, strategy, depth)
   }
+}
+
+// **No later flight goes unmentioned.** Unless the heading suggests a later last boarding, none
+// would help: with any other, no strategy is likelier to be on time than the advice.
+pub proof fn no_later_boarding_does_better(
+  strategy: fn([Outcome]) -> Flight?,
+  schedule: Timetable,
+  trip: Trip,
+  last_boarding: Time,
+  tries: Size,
+  depth: Size,
+) {
+  require has_unique_names(schedule.flights), not trip.may_gain_by_boarding_later(schedule.flights)
+
+  spec journey = Journey { schedule, trip, past: [], here: trip.start, tries }
+  claim if Plan.new(schedule, trip) returns plan and plan.fits(depth - tries) {
+    plan.advice_for(trip.start).quoted(trip, :on_time, depth)
+      >= journey.boarding_until(last_boarding).chance(strategy, :on_time, depth)
+  }
+
+  no_strategy_does_better(strategy, schedule, trip, trip.start, tries, depth)
+  later_flights_add_nothing(journey, last_boarding, strategy, depth)
 }

@@ -150,3 +150,36 @@ proof fn scaling_keeps_order(a: Odds, b: Odds, ending: Ending, depth: Int) {
       * (power(certain, a.depth) * power(certain, b.depth))
     == crossed * power(certain, depth)
 }
+
+// Only more of tomorrow's flights can follow one of them, and none of those arrives on time.
+proof fn later_flights_add_nothing(
+  journey: Journey,
+  last_boarding: Time,
+  strategy: fn([Outcome]) -> Flight?,
+  depth: Int,
+) {
+  require not journey.trip.may_gain_by_boarding_later(journey.schedule.flights)
+  decreases depth
+  claim journey.boarding_until(last_boarding).chance(strategy, :on_time, depth)
+    <= journey.chance(strategy, :on_time, depth)
+
+  longer = journey.boarding_until(last_boarding)
+  if journey.here.gate.airport != journey.trip.destination
+      and journey.tries > 0
+      and depth > 0
+      and strategy(journey.past) is some(flight)
+      and longer.can_try(flight) {
+    prove every outcome in flight.outcomes {
+      outcome.weight * longer.after(flight, outcome).chance(strategy, :on_time, depth - 1)
+        <= outcome.weight * journey.after(flight, outcome).chance(strategy, :on_time, depth - 1)
+    } by {
+      later_flights_add_nothing(journey.after(flight, outcome), last_boarding, strategy, depth - 1)
+    }
+
+    if not journey.can_try(flight) {
+      prove every outcome in flight.outcomes {
+        outcome.weight * journey.after(flight, outcome).chance(strategy, :on_time, depth - 1) == 0
+      }
+    }
+  }
+}
