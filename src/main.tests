@@ -1161,6 +1161,33 @@ test "one that's full, cancelled, late or going elsewhere isn't pointed out" wit
   })
 }
 
+test "a time zone isn't read as days" with scenarios {
+  zone = each("+01", "+00", "+0100")
+  with_tool(() => {
+    for option in ["--at", "--by", "--last-boarding"] {
+      expect run_trip("{option} 23:00{zone}")
+        == refusal("{option} must be a time such as 18:30, or 00:15+1 after midnight (see --help)")
+    }
+
+    // These are when NE101 closes, departs and is due.
+    for time in ["15:45", "16:00", "18:40"] {
+      expect run_command("- {to_seattle}", input: evening.replace(time, "{time}{zone}"))
+        == refusal("line 4: \"{time}{zone}\" isn't a time such as 18:30, or 00:15+1 after midnight")
+    }
+  })
+}
+
+test "a day may end in a zero, and a delay may start with one" with scenarios {
+  with_tool(() => {
+    expect run_trip("--by 23:00+10").stdout
+      .starts_with("From BOS/DESK at 15:30 to SEA by 23:00+10\n")
+    expect run_command(
+      "- {to_seattle}",
+      input: evening.replace("+40=", "+040=").replace("+0=", "+00="),
+    ) == run_trip()
+  })
+}
+
 fn answer_for(arguments: Str, timetable_text: Str) -> Text {
   result = run_command(arguments, input: timetable_text)
   expect result.exit_code == 0
