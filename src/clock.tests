@@ -15,3 +15,17 @@ test "a time that's too far off to count is refused" {
 }
 
 test "a time reads back as it's printed" (time: Time) { expect Time.read("{time}") == time }
+
+// Nothing else that may follow a time, such as a zone's offset, can then be taken for its day.
+test "a day is read only as it would be printed, or as +0" {
+  sign = each("+", "-")
+  for width in 1..=4 {
+    for number in 0..10.pow(width) {
+      text = "23:00{sign}{number.zero_pad(width)}"
+      meant = Time { minutes: number * minutes_per_day + 23 * 60 }
+      expected = if text == "{meant}" or text == "23:00+0" { some(meant) } else { none }
+      expect (text, Time.read(text)) == (text, expected)
+      expect TypedTime.read(text)?.time == expected
+    }
+  }
+}
