@@ -148,6 +148,14 @@ Any other time without a day is today's, and an answer never prints `+0`. These 
 - The wrong day, such as `+0` for `+1`.
 - A forgotten `+1` on any other time, if the times are still in order, as in `--at 08:00 --by 09:00`.
 
+### A time zone
+What follows a time's `+` is a number of days, and never a time zone. So a day with a leading zero, such
+as `+01`, `+00` or `+0100`, is refused with exit code 2 like any other malformed time, in the options
+and the timetable alike. `+0` and `+10` are days, and a delay may have leading zeros.
+
+An offset with no leading zero still gets by. `23:00+1` meant as a time zone is read as tomorrow's
+23:00, and `+10` and `+1000` are read as that many days.
+
 ## What's proved
 These rules hold for every answer that the command works out. Their numbers are those in NOTES.md.
 They share three limits:
@@ -205,7 +213,8 @@ They share three limits:
 
 ## What's only tested
 - Reading the timetable and the options, telling whether a time says its day and which spellings are
-  the same name, dropping outcomes of 0%, and finding the flight that `--first` names.
+  the same name, refusing a day with a leading zero, dropping outcomes of 0%, and finding the flight
+  that `--first` names.
 - That good input gets an answer, that bad input is refused with the right message, and that a missing
   walk is asked for.
 - That `--full` gives just the answer that deleting the flight's line would, below the heading, and

@@ -13,6 +13,11 @@ pub data Time { minutes: Minutes }
 // Reads a number of minutes, which is written with digits alone.
 pub fn parse_minutes(text: Str) -> Minutes? { Minutes.of(try text.parse_digits(10)) }
 
+// A leading zero is refused, since +01 or +0100 after a time is a time zone's offset.
+fn parse_days(text: Str) -> Minutes? {
+  if text.size > 1 and text.starts_with("0") { none } else { parse_minutes(text) }
+}
+
 // Returns none if that's before the day of travel, or too far off to count.
 pub fn Time.plus(self, minutes: Int) -> Time? {
   Time { minutes: try Minutes.of(try minutes.checked_add(@minutes)) }
@@ -50,7 +55,7 @@ pub Time is FromText {
     (hour_text, some(minute_text)) = of_day.cut(':') else return none
     if hour_text.size > 2 or minute_text.size != 2 { return none }
 
-    days = if days_text is some(digits) { try parse_minutes(digits) } else { 0 }
+    days = if days_text is some(digits) { try parse_days(digits) } else { 0 }
     hour = try parse_minutes(hour_text)
     minute = try parse_minutes(minute_text)
     if hour >= 24 or minute >= 60 { return none }
