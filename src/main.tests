@@ -599,6 +599,7 @@ test "a handout breaks ties as a card does, and has only advised flights" with s
   expected = """
     From BOS/A1 at 15:00 to SEA by 23:00
     Left out as tomorrow's: 1 flight closing after 22:00
+    Check the airports: only one flight uses MIA
 
     Take A at BOS/A1 (closes 15:45, walk 0 min): on time 100.00%, overnight 0.00%.
     Landing times are when you're off the plane.
@@ -1185,6 +1186,56 @@ test "a day may end in a zero, and a delay may start with one" with scenarios {
       "- {to_seattle}",
       input: evening.replace("+40=", "+040=").replace("+0=", "+00="),
     ) == run_trip()
+  })
+}
+
+test "a mistyped airport gets a warning, and isn't guessed" with scenarios {
+  with_tool(() => {
+    output = answer_for(
+      "- {to_seattle}",
+      evening.utf8_lossy().replace("SEA/N3   00:25+1", "SAE/N3   00:25+1"),
+    )
+    expect output.lines()[1..4] == [
+      "Check the airports: only one flight uses SAE",
+      "",
+      "Book NE205: on time 79.48%, overnight 0.21%.",
+    ]
+  })
+}
+
+test "mistyped airports share a line, which comes just before any about walks" with scenarios {
+  flights = evening.utf8_lossy().replace("SEA/N3   00:25+1", "SAE/N3   00:25+1")
+    + "flight NE340 DNE/B14 03:30+1 03:45+1 SEA/N3 06:30+1 -10=20% +0=80%\n"
+    + "walk DEN/C30 DEN/B01 25\n"
+  expected = """
+    From BOS/DESK at 15:30 to SEA by 06:20+1
+    Left out as tomorrow's: 1 flight closing after 03:00+1
+    A later flight may meet the deadline: try --last-boarding 06:20+1
+    Check the airports: only one flight uses DNE, SAE
+    Check the walks: no flight uses DEN/B01
+
+    Take NE205 at BOS/A7 (closes 16:05, walk 9 min): on time 99.79%, overnight 0.21%.
+    Landing times are when you're off the plane.
+
+    Flight  If it                         Then            Gate     Closes    Walk  On time  Overnight
+    NE205   lands DEN 20:40 to 22:06      take NE320      DEN/C30  22:25   18 min   99.98%      0.02%
+            lands DEN 22:07 to 23:25      take NE330      DEN/B14  23:30    4 min   98.00%      2.00%
+            lands DEN 23:26 or later      stay overnight
+            is cancelled                  take NE209      BOS/A7   17:15    0 min   96.55%      3.46%
+    NE209   lands DEN 22:00 to 22:06      take NE320      DEN/C30  22:25   18 min   99.98%      0.02%
+            lands DEN 22:07 to 23:27      take NE330      DEN/B14  23:30    2 min   98.00%      2.00%
+            lands DEN 23:28 or later      stay overnight
+            is cancelled                  stay overnight
+    NE320   lands SEA 01:25+1 to 06:20+1  arrive on time
+            lands SEA 06:21+1 or later    arrive late
+            is cancelled                  take NE330      DEN/B14  23:30   18 min   98.00%      2.00%
+    NE330   lands SEA 02:35+1 to 06:20+1  arrive on time
+            lands SEA 06:21+1 or later    arrive late
+            is cancelled                  stay overnight
+
+    """
+  with_tool(() => {
+    expect answer_for("- {to_seattle} --by 06:20+1 --handout", flights) == expected
   })
 }
 
