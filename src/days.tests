@@ -11,6 +11,9 @@ pub const destination = 3
 const gates_per_airport = 12
 const flight_gates = 3
 
+// The airports after the destination are for slips of the keyboard.
+const airports_with_slips = 12
+
 // A delay of none is a cancellation.
 pub data Case { delay: Int?, millionths: Int }
 
@@ -176,6 +179,34 @@ pub fn Day.with_unannounced_gates(self, seed: u64) -> Day {
 // Whether a passenger who's at one of these gates is sure to be at the other.
 pub fn Day.is_one_spot(self, from: Int, to: Int) -> Bool {
   from == to and not @unannounced.has(from)
+}
+
+// Mistypes some flights' airports. Each airport keeps one gate, so few need to have a walk line.
+pub fn Day.with_mistyped_airports(self, seed: u64) -> Day {
+  var rng = random.new(seed), services = copy @services, walks = List<Walk>()
+  for edit service in services {
+    (from, to) = (retyped_gate(edit rng, service.from), retyped_gate(edit rng, service.to))
+    (service.from, service.to) = if from == to { (0, to) } else { (from, to) }
+  }
+
+  // A trip whose ends nothing names is refused.
+  (services[0].from, services[0].to) = (0, gates_per_airport * destination)
+
+  for airport in 0..airports_with_slips {
+    gate = gates_per_airport * airport
+    if rng.chance(0.15) {
+      walks.push(random_walk(edit rng, gate + rng.below(2), gate + 1))
+    }
+  }
+
+  airport_walks =
+    List.filled_by(airports_with_slips, _ => if rng.chance(0.15) { some(1) } else { none })
+  Day { ..self, services, walks, airport_walks }
+}
+
+fn retyped_gate(edit rng: Rng, gate: Int) -> Int {
+  slip = rng.between(destination + 1, airports_with_slips - 1)
+  gates_per_airport * if rng.chance(0.4) { slip } else { airport_of(gate) }
 }
 
 // Moves every time by the same number of minutes.

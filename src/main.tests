@@ -1576,3 +1576,16 @@ test "with unannounced gates, answers match the models, and no walk is guessed" 
     }
   )
 }
+
+test "mistyped airports get just the model's warning, in every kind of answer" with scenarios {
+  set_time_limit(120s)
+  with_tool(
+    () => for seed in 0..300 {
+      day = days.random_day(u64(seed))
+        .with_mistyped_airports(u64(seed))
+        .with_full_flights(u64(seed))
+      check_answers(day)
+      check_handouts(day)
+    }
+  )
+}

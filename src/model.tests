@@ -249,6 +249,24 @@ fn Day.later_flight_lines(self) -> List<Text> {
   }
 }
 
+fn Day.airport_lines(self) -> List<Text> {
+  var names = List<Text>()
+  for airport, general in @airport_walks {
+    users =
+      @services.count(service => [airport_of(service.from), airport_of(service.to)].has(airport))
+    has_walk = general is not none or @walks.any(walk => airport_of(walk.from) == airport)
+    if users == 1 and not has_walk and not [0, destination].has(airport) {
+      names.push("P{airport}")
+    }
+  }
+
+  if names.is_empty() {
+    []
+  } else {
+    ["Check the airports: only one flight uses {names.sorted().join(", ")}"]
+  }
+}
+
 // After the route and any "Left out" lines, the heading has just the lines that this day and these
 // walks call for.
 fn check_heading(day: Day, taken: [(Int, Int)], output: Str) {
@@ -259,7 +277,8 @@ fn check_heading(day: Day, taken: [(Int, Int)], output: Str) {
     above += 1
   }
 
-  expect table_lines(output, "From", above) == day.later_flight_lines() + day.warnings(taken)
+  expect table_lines(output, "From", above)
+    == day.later_flight_lines() + day.airport_lines() + day.warnings(taken)
 }
 
 pub fn check_warnings(day: Day, first: Text?, output: Str) {
