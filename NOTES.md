@@ -21,6 +21,7 @@ None.
 15. Unless I give `--last-boarding`, writing every time a day later changes none of my odds or advice.
 16. I'm never assumed to be at my next gate just because both gates are TBA or both are TBD.
 17. If a later `--last-boarding` would raise my best chance of being on time, I'm told so.
+18. I'm told of every airport that just one flight uses and that no walk line, `--from` or `--to` names, and of no other.
 
 ## Other rules
 - All times are on one clock, whatever the time zone.

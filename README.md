@@ -135,6 +135,24 @@ These slips still get no warning:
   flight's odds, or hide a connection where the general walk is too long. With no card, there's no
   warning at all.
 
+### A mistyped airport
+`SAE/N3`, typed for `SEA/N3` on a flight's line, cuts that flight off, and may lower the odds. The line
+isn't refused, and the airport isn't guessed. The heading gets a warning, after its other lines but
+before any "Check the walks", and the odds, the advice and the exit code stand:
+
+    Check the airports: only one flight uses DNE, SAE
+
+- It names each airport that just one flight leaves from or lands at, that no walk line names, and that
+  isn't the `--from` or `--to` airport. They're ordered character by character.
+- Every flight counts, even one that has gone, is cancelled, is full or is tomorrow's.
+- It's in every answer that it applies to, even a handout or "Stay overnight".
+- A real airport with just one flight is named too, unless it has a walk line, such as `walk MIA 10`.
+
+These slips still get no warning:
+- The same slip made twice, on two flights' lines or on a flight's and a walk's.
+- A slip that gives another airport of the timetable or the trip.
+- An airport that's mistyped only on a walk's line.
+
 ### A forgotten `+1`
 A gate's closing time or an `--at` from 00:00 to 03:00, both included, has to say its day: `+0` for
 this morning, `+1` for after midnight, and so on. Without one it's refused with exit code 2, whatever
@@ -210,6 +228,9 @@ They share three limits:
 17. **No later flight goes unmentioned.** Unless a later flight is found that may meet the deadline, no
     other `--last-boarding` gives any way of choosing flights a better chance of being on time. That the
     heading then says so, and says so only then, is only tested.
+18. **Which airports get a warning.** In every answer, each airport that just one flight uses, and that
+    no walk line, `--from` or `--to` names, is warned of once. No other airport is, so some slips get by
+    (see "A mistyped airport").
 
 ## What's only tested
 - Reading the timetable and the options, telling whether a time says its day and which spellings are

@@ -7,6 +7,7 @@ import ./board { Offer }
 import ./card { Card }
 import ./clock { MissingDay, Time, TypedTime }
 import ./handout { Handout }
+import ./lone_airports
 import ./parse { BadLine }
 import ./plan { Plan, Trip }
 import ./report { Digits }
@@ -185,7 +186,18 @@ fn answer(options: Options, text: Str) -> Text {
 
   claim if options.handout { report.fallback_card never called } else { Handout.new never called }
 
-  // **The warnings that are printed** are that card's or that handout's, and each gets its own.
+  // **Every answer warns of the lone airports,** each once, and of no others.
+  claim if succeeds { report.airport_warning.calls.size == 1 }
+  claim before report.airport_warning(airports) {
+    last Plan.new(schedule, trip) returned _
+      and airports.all_distinct(airport => airport)
+      and every airport: Text {
+        airports.has(airport) == lone_airports.needs_check(schedule, trip, airport)
+      }
+  }
+
+  // **The walk warnings that are printed** are that card's or that handout's, and each gets its
+  // own.
   claim if succeeds {
     report.walk_warnings.calls.size
       == report.fallback_card.calls.size + report.handout_sheet.calls.size
@@ -229,6 +241,7 @@ fn answer(options: Options, text: Str) -> Text {
   booked = booked_flight(plan, options.first)
 
   var heading = report.heading(plan.trip, schedule.flights)
+  heading.add(report.airport_warning(lone_airports.to_check(schedule, plan.trip)))
   if options.handout and booked is some(booking) {
     sheet = Handout.new(plan, booking)
     body = report.handout_sheet(plan, sheet, digits)

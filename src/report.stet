@@ -39,6 +39,14 @@ pub fn heading(trip: Trip, flights: [Flight]) -> Text {
   text
 }
 
+pub fn airport_warning(lone: [Text]) -> Text {
+  if lone.is_empty() {
+    ""
+  } else {
+    "Check the airports: only one flight uses {lone.join(", ")}\n"
+  }
+}
+
 // These lines end the heading.
 pub fn walk_warnings(unused: [Gate]) -> Text {
   unused.map(gate => "Check the walks: no flight uses {gate}\n").join("")
