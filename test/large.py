@@ -98,7 +98,8 @@ def check_the_longest_fallback_chain():
         " +0=0.1001% cancelled=99.8999%"
         for minute in range(1, 1440)
     ]
-    on_time, stranded = run(lines, "--from A/1 --at 00:00+0 --to Z --by 13:00")
+    trip = "--from A/1 --at 00:00+0 --to Z --by 13:00 --last-boarding 23:59"
+    on_time, stranded = run(lines, trip)
     cancelled = chance("99.8999%")
     assert on_time == 1 - cancelled**720
     assert stranded == cancelled**1439
