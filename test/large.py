@@ -126,6 +126,22 @@ def check_a_busy_hub():
     assert run(lines, f"--from A/1 --at 03:30 --to Z {limits}") == (1, 0)
 
 
+def check_many_lone_airports():
+    """30,000 of tomorrow's flights each have two airports of their own, and some have a walk."""
+    lines = [f"flight F{n} X{n}/1 04:00+1 04:00+1 Y{n}/1 05:00+1 +0=100%" for n in range(30_000)]
+    lines += [f"walk X{n}/1 X{n}/2 5" for n in range(20_000)]
+    lines.append("flight LAST A/1 04:00+1 04:00+1 Z/1 05:00+1 +0=100%")
+    output, seconds = answer(lines, "--from A/1 --at 22:00 --to Z --by 06:00+1")
+    assert seconds < 10, seconds
+
+    lone = [f"X{n}" for n in range(20_000, 30_000)] + [f"Y{n}" for n in range(30_000)]
+    assert output.splitlines()[2:4] == [
+        "A later flight may meet the deadline: try --last-boarding 06:00+1",
+        f"Check the airports: only one flight uses {', '.join(sorted(lone))}",
+    ]
+
+
 check_a_whole_country()
 check_the_longest_fallback_chain()
 check_a_busy_hub()
+check_many_lone_airports()
