@@ -133,7 +133,7 @@ These slips still get no warning:
 - A gate that's mistyped on a flight's line, if another flight uses the right one.
 - A slip that isn't beside one of the printed card's general walks. It may still skew another first
   flight's odds, or hide a connection where the general walk is too long. With no card, there's no
-  warning at all.
+  warning about walks at all.
 
 ### A mistyped airport
 `SAE/N3`, typed for `SEA/N3` on a flight's line, cuts that flight off, and may lower the odds. The line
@@ -240,7 +240,8 @@ They share three limits:
   walk is asked for.
 - That `--full` gives just the answer that deleting the flight's line would, below the heading, and
   asks for the same walks.
-- The order of the warnings, and that the rest of the answer is word for word the same without them.
+- The order of the warnings, and that the rest of the answer is word for word the same without those
+  about walks.
 - The order of the first flights, and the tie-breaks after the overnight chance.
 - The order of the card after its first flight, and that it has no flight that can't be needed.
 - The order of a handout's rows and of its later flights, that neighboring minutes with the same
@@ -253,11 +254,12 @@ says what the recommendation, the first flights, the card and its warnings have 
 The other follows the printed card through every way that the day could go, and says what the
 arrivals have to be. Both check exact and rounded figures. A day has up to ten flights, and may have
 early landings, ties, full flights, times after midnight, chances as fine as 0.0001%, and walks for a
-whole airport, within one gate or to gates that no flight uses. Every minute of the day is tried as a
-start and as a closing time. The first model also says what a handout and its warnings have to be,
-by asking for the advice at each minute. A script runs 30,000 flights, a chain of 1,439 fallbacks and
-a busy hub with a distant deadline, and times each one's handout against its card. It runs the 30,000
-again with half of them full.
+whole airport, within one gate or to gates that no flight uses. It may have gates named TBA or TBD, or
+mistyped airports. Days with no `--last-boarding` are run again a day later. Every minute of the day is
+tried as a start and as a closing time. The first model also says what a handout and its warnings have
+to be, by asking for the advice at each minute. A script runs 30,000 flights, a chain of 1,439
+fallbacks and a busy hub with a distant deadline, and times each one's handout against its card. It
+runs the 30,000 again with half of them full, and another 30,000 whose airports no other flight uses.
 
 ## What's checked at run time
 A flight's chances total 100%, and it doesn't land before its gate closes. The proofs rely on both,
