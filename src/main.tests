@@ -6,6 +6,8 @@ import ./model
 
 const evening: [u8] = embed "../examples/evening.txt"
 const to_seattle = "--from BOS/desk --at 15:30 --to sea --by 01:30+1"
+const by_eleven = "- --from BOS/A1 --at 15:00 --to SEA --by 23:00"
+const a_to_z = "- --from A/1 --at 09:00 --to Z --by 13:00"
 
 fn with_tool(scene: fn()) {
   scenarios.run(main, autostart: false, files: [("evening.txt", evening.utf8_lossy())], scene)
@@ -16,8 +18,29 @@ fn run_trip(options: Str = "") -> CommandResult {
   run_command("evening.txt {to_seattle} {options}")
 }
 
+fn answer_for(arguments: Str, timetable_text: Str) -> Text {
+  result = run_command(arguments, input: timetable_text)
+  expect result.exit_code == 0
+  result.stdout
+}
+
 fn refusal(message: Str) -> CommandResult {
   CommandResult { exit_code: 2, stderr: "odds: {message}\n" }
+}
+
+fn day_refusal(place: Str, time: Str) -> CommandResult {
+  refusal(
+    "{place}: {time} needs its day: write {time}+0 for this morning, or {time}+1 for after midnight"
+  )
+}
+
+fn first_refusal(flight: Str) -> CommandResult {
+  refusal("--first: {flight} isn't a first flight that can be caught")
+}
+
+fn walk_refusal(from: Str, to: Str) -> CommandResult {
+  airport = from.cut('/').0
+  refusal("the timetable needs a line \"walk {from} {to} MINUTES\" or \"walk {airport} MINUTES\"")
 }
 
 test "each first flight is listed, and the best is recommended with its card" with scenarios {
@@ -73,10 +96,8 @@ test "--first prints another flight's card, and still recommends the best" with 
     output = run_trip("--first ne101").stdout
     expect output.contains("Book NE205:") and output.contains("Fallback card for NE101\n")
     expect output.contains("lands ORD 19:05       25%  stay overnight\n")
-    expect run_trip("--first NE310")
-      == refusal("--first: NE310 isn't a first flight that can be caught")
-    expect run_trip("--first NE101 --at 15:40")
-      == refusal("--first: NE101 isn't a first flight that can be caught")
+    expect run_trip("--first NE310") == first_refusal("NE310")
+    expect run_trip("--first NE101 --at 15:40") == first_refusal("NE101")
   })
 }
 
@@ -101,11 +122,10 @@ test "a card has every digit of an outcome's chance, and of its odds with --exac
     flight OUT H/1 11:20 11:35 Z/1 13:00 +0=87.6543% cancelled=12.3457%
     walk H/1 H/1 3
     """
-  trip = "- --from A/1 --at 09:00 --to Z --by 13:00"
   row = "lands H 11:00  99.9999%  take OUT        H/1   11:20   3 min"
   with_tool(() => {
-    expect answer_for(trip, flights).contains("{row}   87.65%     12.35%\n")
-    expect answer_for("{trip} --exact", flights).contains("{row}  87.6543%   12.3457%\n")
+    expect answer_for(a_to_z, flights).contains("{row}   87.65%     12.35%\n")
+    expect answer_for("{a_to_z} --exact", flights).contains("{row}  87.6543%   12.3457%\n")
   })
 }
 
@@ -144,7 +164,7 @@ test "a timetable that can't be used is refused" with scenarios {
     expect run_command("- {to_seattle}", input: "\nwalk BOS soon")
       == refusal(`line 2: "soon" isn't a number of minutes`)
     expect run_command("- {to_seattle}", input: evening.replace("walk ORD", "#"))
-      == refusal(`the timetable needs a line "walk ORD/B2 ORD/C7 MINUTES" or "walk ORD MINUTES"`)
+      == walk_refusal("ORD/B2", "ORD/C7")
   })
 }
 
@@ -158,8 +178,7 @@ test "a walk is found however its gate's name is spelled" with scenarios {
     walk H 10
     """
   with_tool(() => {
-    expect answer_for("- --from A/1 --at 09:00 --to Z --by 13:00", flights)
-      .contains("No flight can get to Z tonight.")
+    expect answer_for(a_to_z, flights).contains("No flight can get to Z tonight.")
   })
 }
 
@@ -170,8 +189,7 @@ test "a connection is found however its airport's name is spelled" with scenario
     flight OUT {hub}/1 11:15 11:30 Z/1      13:00 +0=100%
     """
   with_tool(() => {
-    expect answer_for("- --from A/1 --at 09:00 --to Z --by 13:00", flights)
-      .contains("lands MÁLAGA 11:00    100%  take OUT")
+    expect answer_for(a_to_z, flights).contains("lands MÁLAGA 11:00    100%  take OUT")
   })
 }
 
@@ -406,12 +424,6 @@ test "warnings are ordered by airport, and only then by gate" with scenarios {
   })
 }
 
-fn day_refusal(place: Str, time: Str) -> CommandResult {
-  refusal(
-    "{place}: {time} needs its day: write {time}+0 for this morning, or {time}+1 for after midnight"
-  )
-}
-
 test "a gate that closes in the small hours has to say its day" with scenarios {
   red_eye = "flight A BOS/A1 00:15 00:30 SEA/B2 01:50 +0=100%"
   at_three = """
@@ -542,8 +554,6 @@ test "--first and --exact apply to a handout" with scenarios {
     expect run_trip("--handout --first NE101 --exact") == CommandResult { stdout: expected }
   })
 }
-
-const by_eleven = "- --from BOS/A1 --at 15:00 --to SEA --by 23:00"
 
 test "a handout covers flights that no listed delay leads to" with scenarios {
   flights = """
@@ -678,8 +688,7 @@ test "a walk that only a handout needs is only asked for then" with scenarios {
     """
   with_tool(() => {
     expect answer_for(by_eleven, flights) == expected
-    expect run_command("{by_eleven} --handout", input: flights)
-      == refusal(`the timetable needs a line "walk ORD/B2 ORD/D1 MINUTES" or "walk ORD MINUTES"`)
+    expect run_command("{by_eleven} --handout", input: flights) == walk_refusal("ORD/B2", "ORD/D1")
   })
 }
 
@@ -699,10 +708,8 @@ test "what's refused without --handout is refused with it" with scenarios {
     flight WORSE BOS/A2 15:45 16:00 SEA/N1 23:30 +0=100%
     """
   with_tool(() => {
-    expect run_command("{by_eleven} --handout", input: flights)
-      == refusal(`the timetable needs a line "walk BOS/A1 BOS/A2 MINUTES" or "walk BOS MINUTES"`)
-    expect run_trip("--handout --first NE310")
-      == refusal("--first: NE310 isn't a first flight that can be caught")
+    expect run_command("{by_eleven} --handout", input: flights) == walk_refusal("BOS/A1", "BOS/A2")
+    expect run_trip("--handout --first NE310") == first_refusal("NE310")
   })
 }
 
@@ -893,8 +900,7 @@ test "no walk is needed for a full flight" with scenarios {
     """
   with_tool(() => {
     expect answer_for("{by_eleven} --full F2", flights) == expected
-    expect run_command(by_eleven, input: flights)
-      == refusal(`the timetable needs a line "walk ORD/B4 ORD/C7 MINUTES" or "walk ORD MINUTES"`)
+    expect run_command(by_eleven, input: flights) == walk_refusal("ORD/B4", "ORD/C7")
     expect run_command("{by_eleven} --full F02", input: flights)
       == refusal("--full: the timetable has no flight F02")
   })
@@ -914,8 +920,7 @@ test "the first full flight that isn't in the timetable is refused as it was typ
 test "--first can't name a full flight" with scenarios {
   option = each("", "--handout")
   with_tool(() => {
-    expect run_trip("--first NE101 --full NE101 {option}")
-      == refusal("--first: NE101 isn't a first flight that can be caught")
+    expect run_trip("--first NE101 --full NE101 {option}") == first_refusal("NE101")
   })
 }
 
@@ -1099,9 +1104,8 @@ test "a walk between two unannounced gates is asked for if nothing gives it" wit
     flight X H/{gate.lower_ascii()} 12:01 12:15 Z/1 13:00 +0=100%
     """
   with_tool(() => {
-    expect run_command("- --from A/1 --at 09:00 --to Z --by 14:00", input: flights) == refusal(
-      "the timetable needs a line \"walk H/{gate} H/{gate} MINUTES\" or \"walk H MINUTES\""
-    )
+    expect run_command("- --from A/1 --at 09:00 --to Z --by 14:00", input: flights)
+      == walk_refusal("H/{gate}", "H/{gate}")
   })
 }
 
@@ -1239,12 +1243,6 @@ test "mistyped airports share a line, which comes just before any about walks" w
   })
 }
 
-fn answer_for(arguments: Str, timetable_text: Str) -> Text {
-  result = run_command(arguments, input: timetable_text)
-  expect result.exit_code == 0
-  result.stdout
-}
-
 fn check_answers(day: days.Day) {
   output = answer_for(day.arguments(), day.text())
   model.check_first_flights(day, output)
@@ -1310,10 +1308,7 @@ fn check_missing_walk(day: days.Day, walk: days.Walk) {
 
 fn asks_for(result: CommandResult, day: days.Day, walk: days.Walk) -> Bool {
   (from, to) = (day.gate_name(walk.from), day.gate_name(walk.to))
-  instead = "\"walk {days.airport_name(walk.from)} MINUTES\""
-  ["{from} {to}", "{to} {from}"].any(gates => {
-    result == refusal("the timetable needs a line \"walk {gates} MINUTES\" or {instead}")
-  })
+  result == walk_refusal(from, to) or result == walk_refusal(to, from)
 }
 
 // Returns the walks that would be unknown without their own lines. The one between gates 0 and 1
@@ -1392,8 +1387,7 @@ fn check_full_flights_for(seed: u64) {
   check_handouts(day)
   check_left_out(day)
   for name in day.full {
-    expect run_command("{day.arguments()} --first {name}", input: day.text())
-      == refusal("--first: {name} isn't a first flight that can be caught")
+    expect run_command("{day.arguments()} --first {name}", input: day.text()) == first_refusal(name)
   }
 }
 
