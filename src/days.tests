@@ -235,6 +235,19 @@ pub fn Day.without_last_boarding(self) -> Day {
   Day { ..self, last_boarding: minute, gives_last_boarding: false }
 }
 
+// Returns the walks that would be unknown without their own lines. The one between gates 0 and 1
+// stays, since it may be all that names the starting gate.
+pub fn Day.removable_walks(self) -> List<Walk> {
+  @walks
+    .filter(walk => not @is_one_spot(walk.from, walk.to))
+    .filter(walk => not [(0, 1), (1, 0)].has((walk.from, walk.to)))
+    .filter(walk => @airport_walks[airport_of(walk.from)] is none)
+}
+
+pub fn Day.without_walk(self, walk: Walk) -> Day {
+  Day { ..self, walks: @walks.filter(other => other != walk) }
+}
+
 fn random_walk(edit rng: Rng, low: Int, high: Int) -> Walk {
   (from, to) = if rng.chance(0.5) { (low, high) } else { (high, low) }
   Walk { from, to, minutes: rng.below(3) }

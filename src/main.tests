@@ -1243,6 +1243,11 @@ test "mistyped airports share a line, which comes just before any about walks" w
   })
 }
 
+// Runs a check with the same seeds every time, where a test's own parameter would get new ones.
+fn for_each_seed(count: u64, check: fn(u64)) {
+  with_tool(() => for seed in 0..count { check(seed) })
+}
+
 fn check_answers(day: days.Day) {
   output = answer_for(day.arguments(), day.text())
   model.check_first_flights(day, output)
@@ -1272,7 +1277,7 @@ test "the odds and the cards match the slow models" (seed: u64) with scenarios {
 
 test "they match on a fixed run of days too" with scenarios {
   set_time_limit(120s)
-  with_tool(() => for seed in 0..400 { check_day(days.random_day(u64(seed))) })
+  for_each_seed(400, seed => check_day(days.random_day(seed)))
 }
 
 fn answer_without_warnings(day: days.Day) -> Text {
@@ -1282,19 +1287,17 @@ fn answer_without_warnings(day: days.Day) -> Text {
 
 test "stray walks get just the model's warnings, and change nothing else" with scenarios {
   set_time_limit(120s)
-  with_tool(
-    () => for seed in 0..300 {
-      day = days.random_day(u64(seed))
-      with_strays = day.with_stray_walks(u64(seed))
-      check_answers(with_strays)
-      expect answer_without_warnings(with_strays) == answer_without_warnings(day)
-    }
-  )
+  for_each_seed(300, seed => {
+    day = days.random_day(seed)
+    with_strays = day.with_stray_walks(seed)
+    check_answers(with_strays)
+    expect answer_without_warnings(with_strays) == answer_without_warnings(day)
+  })
 }
 
 // Whatever a missing walk's length may be, an answer that's given without it has to be right.
 fn check_missing_walk(day: days.Day, walk: days.Walk) {
-  others = days.Day { ..day, walks: day.walks.filter(other => other != walk) }.text()
+  others = day.without_walk(walk).text()
   result = run_command(day.arguments(), input: others)
   (from, to) = (day.gate_name(walk.from), day.gate_name(walk.to))
   if result.exit_code == 0 {
@@ -1311,22 +1314,11 @@ fn asks_for(result: CommandResult, day: days.Day, walk: days.Walk) -> Bool {
   result == walk_refusal(from, to) or result == walk_refusal(to, from)
 }
 
-// Returns the walks that would be unknown without their own lines. The one between gates 0 and 1
-// stays, since it may be all that names the starting gate.
-fn removable_walks(day: days.Day) -> List<days.Walk> {
-  day.walks
-    .filter(walk => not day.is_one_spot(walk.from, walk.to))
-    .filter(walk => not [(0, 1), (1, 0)].has((walk.from, walk.to)))
-    .filter(walk => day.airport_walks[days.airport_of(walk.from)] is none)
-}
-
 test "a walk that's left out is asked for, or else makes no difference" with scenarios {
-  with_tool(
-    () => for seed in 0..60 {
-      day = days.random_day(u64(seed))
-      for walk in removable_walks(day) { check_missing_walk(day, walk) }
-    }
-  )
+  for_each_seed(60, seed => {
+    day = days.random_day(seed)
+    for walk in day.removable_walks() { check_missing_walk(day, walk) }
+  })
 }
 
 fn check_handouts(day: days.Day) {
@@ -1353,12 +1345,12 @@ test "a handout matches the slow model at every minute" (seed: u64) with scenari
 
 test "handouts match on a fixed run of days too" with scenarios {
   set_time_limit(120s)
-  with_tool(() => for seed in 0..400 { check_handouts_for(u64(seed)) })
+  for_each_seed(400, seed => check_handouts_for(seed))
 }
 
 // A row hangs on a missing walk if the handout would take that walk, were it no distance at all.
 fn check_handout_without(day: days.Day, walk: days.Walk) {
-  others = days.Day { ..day, walks: day.walks.filter(other => other != walk) }
+  others = day.without_walk(walk)
   shortest = days.Day { ..day, walks: others.walks + [days.Walk { ..walk, minutes: 0 }] }
   with_card = run_command(day.arguments(), input: others.text())
   result = run_command("{day.arguments()} --handout", input: others.text())
@@ -1373,12 +1365,10 @@ fn check_handout_without(day: days.Day, walk: days.Walk) {
 
 test "a handout asks for just the walks that it or the card hangs on" with scenarios {
   set_time_limit(120s)
-  with_tool(
-    () => for seed in 0..1000 {
-      day = days.random_day(u64(seed))
-      for walk in removable_walks(day) { check_handout_without(day, walk) }
-    }
-  )
+  for_each_seed(1000, seed => {
+    day = days.random_day(seed)
+    for walk in day.removable_walks() { check_handout_without(day, walk) }
+  })
 }
 
 fn check_full_flights_for(seed: u64) {
@@ -1397,7 +1387,7 @@ test "with full flights, the answers match the slow models" (seed: u64) with sce
 
 test "full flights match on a fixed run of days too" with scenarios {
   set_time_limit(120s)
-  with_tool(() => for seed in 0..300 { check_full_flights_for(u64(seed)) })
+  for_each_seed(300, seed => check_full_flights_for(seed))
 }
 
 // The extra walk names the destination, in case no flight is left that does.
@@ -1416,15 +1406,11 @@ fn check_same_as_deleted(day: days.Day) {
 
 test "--full is like deleting the flight's line, even if a walk is missing" with scenarios {
   set_time_limit(120s)
-  with_tool(
-    () => for seed in 0..200 {
-      day = days.random_day(u64(seed)).with_full_flights(u64(seed))
-      check_same_as_deleted(day)
-      for walk in removable_walks(day) {
-        check_same_as_deleted(days.Day { ..day, walks: day.walks.filter(other => other != walk) })
-      }
-    }
-  )
+  for_each_seed(200, seed => {
+    day = days.random_day(seed).with_full_flights(seed)
+    check_same_as_deleted(day)
+    for walk in day.removable_walks() { check_same_as_deleted(day.without_walk(walk)) }
+  })
 }
 
 // Each row has a letter as it's printed, and then other ways that it may be typed or pasted.
@@ -1486,17 +1472,15 @@ fn check_left_out(day: days.Day) {
 
 test "an answer owns up to the flights that it leaves out as tomorrow's" with scenarios {
   set_time_limit(120s)
-  with_tool(
-    () => for seed in 0..300 {
-      day = days.random_day(u64(seed))
-      for minutes in 0..10 {
-        short_day = days.Day { ..day, last_boarding: day.start + minutes }
-        check_left_out(short_day)
-        output = answer_for(short_day.arguments(), short_day.text())
-        model.check_warnings(short_day, model.recommended(short_day), output)
-      }
+  for_each_seed(300, seed => {
+    day = days.random_day(seed)
+    for minutes in 0..10 {
+      short_day = days.Day { ..day, last_boarding: day.start + minutes }
+      check_left_out(short_day)
+      output = answer_for(short_day.arguments(), short_day.text())
+      model.check_warnings(short_day, model.recommended(short_day), output)
     }
-  )
+  })
 }
 
 // The one flight leaves in three days, so it's in order whichever day is meant.
@@ -1544,42 +1528,34 @@ fn words_without_days(day: days.Day) -> List<Text> {
 // Half of these days start so near 03:00 that tonight's end falls among their flights.
 test "without --last-boarding, answers match the models, and a day later too" with scenarios {
   set_time_limit(120s)
-  with_tool(
-    () => for seed in 0..200 {
-      start = if seed % 2 == 0 { 3 * 60 + 2 - seed / 2 % 17 } else { seed * 13 }
-      day = days.random_day(u64(seed)).starting_at(start).without_last_boarding()
-      later = day.starting_at(start + 24 * 60)
-      expect words_without_days(later) == words_without_days(day)
-      check_answers(day)
-      check_answers(later)
-    }
-  )
+  for_each_seed(200, seed => {
+    start = if seed % 2 == 0 { 3 * 60 + 2 - Int(seed) / 2 % 17 } else { Int(seed) * 13 }
+    day = days.random_day(seed).starting_at(start).without_last_boarding()
+    later = day.starting_at(start + 24 * 60)
+    expect words_without_days(later) == words_without_days(day)
+    check_answers(day)
+    check_answers(later)
+  })
 }
 
 test "with unannounced gates, answers match the models, and no walk is guessed" with scenarios {
   set_time_limit(120s)
-  with_tool(
-    () => for seed in 0..200 {
-      day = days.random_day(u64(seed)).with_stray_walks(u64(seed)).with_unannounced_gates(u64(seed))
-      check_answers(day)
-      check_handouts(day)
-      for walk in removable_walks(day).filter(walk => walk.from == walk.to) {
-        check_missing_walk(day, walk)
-        check_handout_without(day, walk)
-      }
+  for_each_seed(200, seed => {
+    day = days.random_day(seed).with_stray_walks(seed).with_unannounced_gates(seed)
+    check_answers(day)
+    check_handouts(day)
+    for walk in day.removable_walks().filter(walk => walk.from == walk.to) {
+      check_missing_walk(day, walk)
+      check_handout_without(day, walk)
     }
-  )
+  })
 }
 
 test "mistyped airports get just the model's warning, in every kind of answer" with scenarios {
   set_time_limit(120s)
-  with_tool(
-    () => for seed in 0..300 {
-      day = days.random_day(u64(seed))
-        .with_mistyped_airports(u64(seed))
-        .with_full_flights(u64(seed))
-      check_answers(day)
-      check_handouts(day)
-    }
-  )
+  for_each_seed(300, seed => {
+    day = days.random_day(seed).with_mistyped_airports(seed).with_full_flights(seed)
+    check_answers(day)
+    check_handouts(day)
+  })
 }
