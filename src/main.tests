@@ -1,6 +1,7 @@
 // These tests run the real main on a simulated machine.
 import random { Rng }
 import server/scenarios { CommandResult, run_command }
+import ./command/checks { check_answers, check_handouts, check_left_out, for_each_seed }
 import ./days
 import ./model
 
@@ -9,7 +10,7 @@ const to_seattle = "--from BOS/desk --at 15:30 --to sea --by 01:30+1"
 const by_eleven = "- --from BOS/A1 --at 15:00 --to SEA --by 23:00"
 const a_to_z = "- --from A/1 --at 09:00 --to Z --by 13:00"
 
-fn with_tool(scene: fn()) {
+pub fn with_tool(scene: fn()) {
   scenarios.run(main, autostart: false, files: [("evening.txt", evening.utf8_lossy())], scene)
 }
 
@@ -18,7 +19,7 @@ fn run_trip(options: Str = "") -> CommandResult {
   run_command("evening.txt {to_seattle} {options}")
 }
 
-fn answer_for(arguments: Str, timetable_text: Str) -> Text {
+pub fn answer_for(arguments: Str, timetable_text: Str) -> Text {
   result = run_command(arguments, input: timetable_text)
   expect result.exit_code == 0
   result.stdout
@@ -218,24 +219,6 @@ test "a flight that's already cancelled is never booked, listed or put on a card
     output = answer_for("- --from {start} --to Z --by 12:00", flights)
     expect output.contains("Book {booking}: on time 90.00%, overnight 0.00%.")
     expect not output.contains("OFF")
-  })
-}
-
-test "tonight ends at 03:00, and the bad news is only about tonight's flights" with scenarios {
-  flights = """
-    flight SLOW A/1 03:00+1 03:15+1 Z/1 10:00+1 +0=100%
-    flight DAWN A/1 03:01+1 03:15+1 Z/1 07:00+1 +0=100%
-    """
-  trip = "- --from A/1 --at 22:00 --to Z --by 09:00+1"
-  with_tool(() => {
-    expect answer_for(trip, flights).lines()[1..5] == [
-      "Left out as tomorrow's: 1 flight closing after 03:00+1",
-      "A later flight may meet the deadline: try --last-boarding 09:00+1",
-      "",
-      "No flight tonight can meet the deadline. Book SLOW: on time 0.00%, overnight 0.00%.",
-    ]
-    expect answer_for("{trip} --last-boarding 09:00+1", flights)
-      .contains("\nBook DAWN: on time 100.00%")
   })
 }
 
@@ -952,87 +935,6 @@ test "--help lists --full" with scenarios {
   })
 }
 
-test "after midnight, tonight ends at that morning's 03:00" with scenarios {
-  flights = """
-    flight N A/1 00:40+0 00:55 Z/1 02:00 +0=50% cancelled=50%
-    flight M A/1 21:00 21:15 Z/1 23:00 +0=100%
-    """
-  expected = """
-    From A/1 at 00:10 to Z by 02:30
-    Left out as tomorrow's: 1 flight closing after 03:00
-
-    Book N: on time 50.00%, overnight 50.00%.
-
-    First flight  Gate  Closes  Departs  To  Due    On time   Late  Overnight
-    N             1     00:40   00:55    Z   02:00   50.00%  0.00%     50.00%
-
-    Fallback card for N
-    Flight  If it          Chance  Then            Gate  Closes  Walk  On time  Overnight
-    N       lands Z 02:00     50%  arrive on time
-            is cancelled      50%  stay overnight
-
-    Arrivals with N
-    Time       Chance  By then
-    02:00      50.00%   50.00%  on time
-    overnight  50.00%
-
-    """
-  with_tool(() => {
-    expect answer_for("- --from A/1 --at 00:10+0 --to Z --by 02:30", flights) == expected
-  })
-}
-
-test "after 03:00, tonight ends at the next 03:00, on any day" with scenarios {
-  flights = """
-    flight N A/1 05:00+1 05:15+1 Z/1 07:00+1 +0=80% cancelled=20%
-    flight M A/1 03:00+2 03:15+2 Z/1 05:00+2 +0=50% cancelled=50%
-    flight L A/1 03:01+2 03:20+2 Z/1 05:05+2 +0=100%
-    """
-  expected = """
-    From A/1 at 03:01+1 to Z by 09:00+1
-    Left out as tomorrow's: 1 flight closing after 03:00+2
-
-    Book N: on time 80.00%, overnight 10.00%.
-
-    First flight  Gate  Closes   Departs  To  Due      On time    Late  Overnight
-    N             1     05:00+1  05:15+1  Z   07:00+1   80.00%  10.00%     10.00%
-    M             1     03:00+2  03:15+2  Z   05:00+2    0.00%  50.00%     50.00%
-
-    Fallback card for N
-    Flight  If it            Chance  Then            Gate  Closes    Walk  On time  Overnight
-    N       lands Z 07:00+1     80%  arrive on time
-            is cancelled        20%  take M          A/1   03:00+2  0 min    0.00%     50.00%
-    M       lands Z 05:00+2     50%  arrive late
-            is cancelled        50%  stay overnight
-
-    Arrivals with N
-    Time       Chance  By then
-    07:00+1    80.00%   80.00%  on time
-    05:00+2    10.00%   90.00%  late
-    overnight  10.00%
-
-    """
-  with_tool(() => {
-    expect answer_for("- --from A/1 --at 03:01+1 --to Z --by 09:00+1", flights) == expected
-  })
-}
-
-test "--help says when tonight ends" with scenarios {
-  with_tool(() => {
-    expect run_command("--help").stdout.contains("the first 03:00 at or after --at")
-  })
-}
-
-test "the clock's last night has no 03:00, and leaves out no flight" with scenarios {
-  end = "04:15+2982616"
-  with_tool(() => {
-    expect answer_for(
-      "- --from A/1 --at 03:01+2982616 --to Z --by {end}",
-      "flight N A/1 {end} {end} Z/1 {end} +0=100%",
-    ).contains("\nBook N: on time 100.00%")
-  })
-}
-
 test "between two unannounced gates, the walk is the airport's" with scenarios {
   flights = """
     flight R A/1 10:00 10:15 H/TBA 12:00 +0=100%
@@ -1106,63 +1008,6 @@ test "a walk between two unannounced gates is asked for if nothing gives it" wit
   with_tool(() => {
     expect run_command("- --from A/1 --at 09:00 --to Z --by 14:00", input: flights)
       == walk_refusal("H/{gate}", "H/{gate}")
-  })
-}
-
-test "a flight of tomorrow's that may meet the deadline is pointed out" with scenarios {
-  flights = """
-    flight N A/1 03:15+1 03:30+1 Z/1 05:00+1 +0=100%
-    """
-  expected = """
-    From A/1 at 22:00 to Z by 05:00+1
-    Left out as tomorrow's: 1 flight closing after 03:00+1
-    A later flight may meet the deadline: try --last-boarding 05:00+1
-
-    No flight can get to Z tonight. Stay overnight.
-
-    """
-  with_tool(() => {
-    expect answer_for("- --from A/1 --at 22:00 --to Z --by 05:00+1", flights) == expected
-    expect answer_for(
-      "- --from A/1 --at 22:00 --to Z --by 05:00+1 --last-boarding 05:00+1",
-      flights,
-    ).contains("+1\n\nBook N: on time 100.00%")
-  })
-}
-
-test "one that's full, cancelled, late or going elsewhere isn't pointed out" with scenarios {
-  flights = """
-    flight G A/1 22:30 22:45 Z/1 23:55 +0=60% cancelled=40%
-    flight FULL A/1 03:15+1 03:30+1 Z/1 05:00+1 +0=100%
-    flight OFF A/1 03:20+1 03:35+1 Z/1 05:05+1 cancelled=100%
-    flight LATE A/1 04:15+1 04:30+1 Z/1 06:01+1 -10=0% +0=100%
-    flight AWAY A/1 03:25+1 03:40+1 M/1 04:30+1 +0=100%
-    walk M 10
-    """
-  expected = """
-    From A/1 at 22:00 to Z by 06:00+1
-    Left out as full: FULL
-    Left out as tomorrow's: 4 flights closing after 03:00+1
-
-    Book G: on time 60.00%, overnight 40.00%.
-
-    First flight  Gate  Closes  Departs  To  Due    On time   Late  Overnight
-    G             1     22:30   22:45    Z   23:55   60.00%  0.00%     40.00%
-
-    Fallback card for G
-    Flight  If it          Chance  Then            Gate  Closes  Walk  On time  Overnight
-    G       lands Z 23:55     60%  arrive on time
-            is cancelled      40%  stay overnight
-
-    Arrivals with G
-    Time       Chance  By then
-    23:55      60.00%   60.00%  on time
-    overnight  40.00%
-
-    """
-  with_tool(() => {
-    expect answer_for("- --from A/1 --at 22:00 --to Z --by 06:00+1 --full FULL", flights)
-      == expected
   })
 }
 
@@ -1243,30 +1088,6 @@ test "mistyped airports share a line, which comes just before any about walks" w
   })
 }
 
-// Runs a check with the same seeds every time, where a test's own parameter would get new ones.
-fn for_each_seed(count: u64, check: fn(u64)) {
-  with_tool(() => for seed in 0..count { check(seed) })
-}
-
-fn check_answers(day: days.Day) {
-  output = answer_for(day.arguments(), day.text())
-  model.check_first_flights(day, output)
-  recommended = model.recommended(day)
-  model.check_warnings(day, recommended, output)
-  for service in model.first_choices(day) {
-    with_card = answer_for("{day.arguments()} --first {service.name}", day.text())
-    model.check_warnings(day, service.name, with_card)
-    model.check_card(day, service.name, with_card)
-    model.check_arrivals(day, service.name, with_card)
-    if service.name == recommended { expect output == with_card }
-  }
-
-  expect output.contains("Fallback card") == (recommended is not none)
-
-  // The order of the timetable's lines makes no difference.
-  expect answer_for(day.arguments(), day.text().lines().reversed().join("\n")) == output
-}
-
 fn check_day(day: days.Day) {
   for is_exact in [true, false] { check_answers(days.Day { ..day, is_exact }) }
 }
@@ -1319,18 +1140,6 @@ test "a walk that's left out is asked for, or else makes no difference" with sce
     day = days.random_day(seed)
     for walk in day.removable_walks() { check_missing_walk(day, walk) }
   })
-}
-
-fn check_handouts(day: days.Day) {
-  arguments = "{day.arguments()} --handout"
-  output = answer_for(arguments, day.text())
-  recommended = model.recommended(day)
-  if recommended is none { expect output == answer_for(day.arguments(), day.text()) }
-  for service in model.first_choices(day) {
-    with_first = answer_for("{arguments} --first {service.name}", day.text())
-    model.check_handout(day, service, with_first)
-    if service.name == recommended { expect output == with_first }
-  }
 }
 
 fn check_handouts_for(seed: u64) {
@@ -1451,38 +1260,6 @@ test "how a name is spelled makes no difference, wherever it's given" (seed: u64
   })
 }
 
-fn check_left_out(day: days.Day) {
-  lines = answer_for(day.arguments(), day.text()).lines()
-  left_out = day.services.count(service => service.closes > day.last_boarding)
-  after_full = lines[if day.full.is_empty() { 1 } else { 2 }]
-  expect after_full.starts_with("Left out as tomorrow's: {left_out} flight") == (left_out > 0)
-
-  // If some flight could be on time, then any bad news has to say that it's only about tonight.
-  best = model.on_time_chance(days.Day { ..day, last_boarding: 48 * 60 })
-  if not best.is_zero() {
-    expect lines.all(line => not line.starts_with("No flight") or line.contains("tonight"))
-  }
-
-  // If a later --last-boarding would help, the desk is told of one that does as well as any.
-  if model.on_time_chance(day) != best {
-    expect lines.any(line => line.ends_with(": try --last-boarding {days.clock(day.deadline)}"))
-    expect model.on_time_chance(days.Day { ..day, last_boarding: day.deadline }) == best
-  }
-}
-
-test "an answer owns up to the flights that it leaves out as tomorrow's" with scenarios {
-  set_time_limit(120s)
-  for_each_seed(300, seed => {
-    day = days.random_day(seed)
-    for minutes in 0..10 {
-      short_day = days.Day { ..day, last_boarding: day.start + minutes }
-      check_left_out(short_day)
-      output = answer_for(short_day.arguments(), short_day.text())
-      model.check_warnings(short_day, model.recommended(short_day), output)
-    }
-  })
-}
-
 // The one flight leaves in three days, so it's in order whichever day is meant.
 fn run_with_times(start: Str, closes: Str) -> CommandResult {
   run_command(
@@ -1515,27 +1292,6 @@ test "at every minute, the day is asked for until 03:00, and is otherwise as typ
       check_read_as("{typed}+{day}", if day == 0 { time } else { "{time}+{day}" })
     }
   )
-}
-
-// Returns the words of a card's answer and of a handout's, with no day on any time.
-fn words_without_days(day: days.Day) -> List<Text> {
-  var output =
-    ["", "--handout"].map(option => answer_for("{day.arguments()} {option}", day.text())).join("")
-  for count in 1..=3 { output = output.replace("+{count}", "") }
-  output.words().map(word => Text(word))
-}
-
-// Half of these days start so near 03:00 that tonight's end falls among their flights.
-test "without --last-boarding, answers match the models, and a day later too" with scenarios {
-  set_time_limit(120s)
-  for_each_seed(200, seed => {
-    start = if seed % 2 == 0 { 3 * 60 + 2 - Int(seed) / 2 % 17 } else { Int(seed) * 13 }
-    day = days.random_day(seed).starting_at(start).without_last_boarding()
-    later = day.starting_at(start + 24 * 60)
-    expect words_without_days(later) == words_without_days(day)
-    check_answers(day)
-    check_answers(later)
-  })
 }
 
 test "with unannounced gates, answers match the models, and no walk is guessed" with scenarios {
