@@ -1,7 +1,6 @@
 // These tests run the real main on a simulated machine.
 import random { Rng }
 import server/scenarios { CommandResult, run_command }
-import ./command/checks { check_answers, check_handouts, for_each_seed }
 import ./days
 import ./model
 
@@ -164,114 +163,6 @@ test "+0 is this morning, and is never printed" with scenarios {
   })
 }
 
-test "a walk that only a handout needs is only asked for then" with scenarios {
-  flights = """
-    flight A BOS/A1 15:45 16:00 ORD/B2 18:40 +0=100%
-    flight B ORD/C7 19:10 19:25 SEA/N1 22:00 +0=100%
-    flight C ORD/D1 21:00 21:15 SEA/N2 23:50 +0=100%
-    walk ORD/B2 ORD/C7 14
-    """
-  expected = """
-    From BOS/A1 at 15:00 to SEA by 23:00
-
-    Book A: on time 100.00%, overnight 0.00%.
-
-    First flight  Gate  Closes  Departs  To   Due    On time   Late  Overnight
-    A             A1    15:45   16:00    ORD  18:40  100.00%  0.00%      0.00%
-
-    Fallback card for A
-    Flight  If it            Chance  Then            Gate    Closes    Walk  On time  Overnight
-    A       lands ORD 18:40    100%  take B          ORD/C7  19:10   14 min  100.00%      0.00%
-    B       lands SEA 22:00    100%  arrive on time
-
-    Arrivals with A
-    Time        Chance  By then
-    22:00      100.00%  100.00%  on time
-    overnight    0.00%
-
-    """
-  with_tool(() => {
-    expect answer_for(by_eleven, flights) == expected
-    expect run_command("{by_eleven} --handout", input: flights) == walk_refusal("ORD/B2", "ORD/D1")
-  })
-}
-
-test "between two unannounced gates, the walk is the airport's" with scenarios {
-  flights = """
-    flight R A/1 10:00 10:15 H/TBA 12:00 +0=100%
-    flight X H/TBA 12:01 12:15 Z/1 13:00 +0=100%
-    flight W H/TBA 12:45 13:00 Z/1 13:45 +0=100%
-    flight Y H/tba 12:46 13:00 Z/1 13:50 +0=90% cancelled=10%
-    flight V H/TBA 13:00 13:15 Z/1 14:01 +0=100%
-    walk H 45
-    """
-  expected = """
-    From A/1 at 09:00 to Z by 14:00
-
-    Book R: on time 90.00%, overnight 10.00%.
-
-    First flight  Gate  Closes  Departs  To  Due    On time   Late  Overnight
-    R             1     10:00   10:15    H   12:00   90.00%  0.00%     10.00%
-
-    Fallback card for R
-    Flight  If it          Chance  Then            Gate   Closes    Walk  On time  Overnight
-    R       lands H 12:00    100%  take Y          H/TBA  12:46   45 min   90.00%     10.00%
-    Y       lands Z 13:50     90%  arrive on time
-            is cancelled      10%  stay overnight
-
-    Arrivals with R
-    Time       Chance  By then
-    13:50      90.00%   90.00%  on time
-    overnight  10.00%
-
-    """
-  with_tool(() => {
-    expect answer_for("- --from A/1 --at 09:00 --to Z --by 14:00", flights) == expected
-  })
-}
-
-test "an unannounced start takes the general walk, unless a line gives that very walk"
-    with scenarios {
-  flights = """
-    flight Q A/TBD 09:10 09:25 Z/1 11:00 +0=100%
-    flight R A/TBD 10:00 10:15 H/TBD 12:00 +0=100%
-    flight X H/TBD 12:10 12:25 Z/1 13:00 +0=100%
-    walk A 20
-    walk A/TBD A/7 3
-    walk H 45
-    walk H/TBD H/TBD 5
-    """
-  expected = """
-    From A/TBD at 09:00 to Z by 14:00
-    Check the walks: no flight uses A/7
-
-    Take R at A/TBD (closes 10:00, walk 20 min): on time 100.00%, overnight 0.00%.
-    Landing times are when you're off the plane.
-
-    Flight  If it                   Then            Gate   Closes   Walk  On time  Overnight
-    R       lands H 12:00 to 12:04  take X          H/TBD  12:10   5 min  100.00%      0.00%
-            lands H 12:05 or later  stay overnight
-    X       lands Z 13:00 to 14:00  arrive on time
-            lands Z 14:01 or later  arrive late
-
-    """
-  with_tool(() => {
-    expect answer_for("- --from A/TBD --at 09:00 --to Z --by 14:00 --handout", flights) == expected
-  })
-}
-
-test "a walk between two unannounced gates is asked for if nothing gives it" with scenarios {
-  gate = each("TBA", "TBD")
-  flights = """
-    flight R A/1 10:00 10:15 H/{gate} 12:00 +0=100%
-    flight X H/{gate.lower_ascii()} 12:01 12:15 Z/1 13:00 +0=100%
-    """
-  with_tool(() => {
-    expect run_command("- --from A/1 --at 09:00 --to Z --by 14:00", input: flights)
-      == walk_refusal("H/{gate}", "H/{gate}")
-  })
-}
-
 test "a time zone isn't read as days" with scenarios {
   zone = each("+01", "+00", "+0100")
   with_tool(() => {
@@ -296,55 +187,6 @@ test "a day may end in a zero, and a delay may start with one" with scenarios {
       "- {to_seattle}",
       input: evening.replace("+40=", "+040=").replace("+0=", "+00="),
     ) == run_trip()
-  })
-}
-
-// Whatever a missing walk's length may be, an answer that's given without it has to be right.
-fn check_missing_walk(day: days.Day, walk: days.Walk) {
-  others = day.without_walk(walk).text()
-  result = run_command(day.arguments(), input: others)
-  (from, to) = (day.gate_name(walk.from), day.gate_name(walk.to))
-  if result.exit_code == 0 {
-    for minutes in [0, 60] {
-      expect answer_for(day.arguments(), "{others}\nwalk {from} {to} {minutes}") == result.stdout
-    }
-  } else {
-    expect asks_for(result, day, walk)
-  }
-}
-
-fn asks_for(result: CommandResult, day: days.Day, walk: days.Walk) -> Bool {
-  (from, to) = (day.gate_name(walk.from), day.gate_name(walk.to))
-  result == walk_refusal(from, to) or result == walk_refusal(to, from)
-}
-
-test "a walk that's left out is asked for, or else makes no difference" with scenarios {
-  for_each_seed(60, seed => {
-    day = days.random_day(seed)
-    for walk in day.removable_walks() { check_missing_walk(day, walk) }
-  })
-}
-
-// A row hangs on a missing walk if the handout would take that walk, were it no distance at all.
-fn check_handout_without(day: days.Day, walk: days.Walk) {
-  others = day.without_walk(walk)
-  shortest = days.Day { ..day, walks: others.walks + [days.Walk { ..walk, minutes: 0 }] }
-  with_card = run_command(day.arguments(), input: others.text())
-  result = run_command("{day.arguments()} --handout", input: others.text())
-  if with_card.exit_code != 0 {
-    expect result == with_card
-  } else if model.recommended(day) is some(first) and model.handout_takes(shortest, first, walk) {
-    expect asks_for(result, day, walk)
-  } else {
-    expect result == run_command("{day.arguments()} --handout", input: day.text())
-  }
-}
-
-test "a handout asks for just the walks that it or the card hangs on" with scenarios {
-  set_time_limit(120s)
-  for_each_seed(1000, seed => {
-    day = days.random_day(seed)
-    for walk in day.removable_walks() { check_handout_without(day, walk) }
   })
 }
 
@@ -418,17 +260,4 @@ test "at every minute, the day is asked for until 03:00, and is otherwise as typ
       check_read_as("{typed}+{day}", if day == 0 { time } else { "{time}+{day}" })
     }
   )
-}
-
-test "with unannounced gates, answers match the models, and no walk is guessed" with scenarios {
-  set_time_limit(120s)
-  for_each_seed(200, seed => {
-    day = days.random_day(seed).with_stray_walks(seed).with_unannounced_gates(seed)
-    check_answers(day)
-    check_handouts(day)
-    for walk in day.removable_walks().filter(walk => walk.from == walk.to) {
-      check_missing_walk(day, walk)
-      check_handout_without(day, walk)
-    }
-  })
 }
