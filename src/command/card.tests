@@ -100,6 +100,96 @@ test "bad news is said plainly" with scenarios {
   })
 }
 
+test "any chance of being on time comes first, and even a dead end is listed" with scenarios {
+  flights = """
+    flight GAMBLE A/1 10:00 10:15 Z/1 13:00 +0=1% cancelled=99%
+    flight SURE A/1 10:00 10:15 Z/1 13:01 +0=100%
+    flight DEAD A/1 09:30 09:45 H/1 11:00 +0=100%
+    walk H 10
+    """
+  expected = """
+    From A/1 at 09:00 to Z by 13:00
+
+    Book GAMBLE: on time 1.00%, overnight 99.00%.
+
+    First flight  Gate  Closes  Departs  To  Due    On time     Late  Overnight
+    GAMBLE        1     10:00   10:15    Z   13:00    1.00%    0.00%     99.00%
+    SURE          1     10:00   10:15    Z   13:01    0.00%  100.00%      0.00%
+    DEAD          1     09:30   09:45    H   11:00    0.00%    0.00%    100.00%
+
+    Fallback card for GAMBLE
+    Flight  If it          Chance  Then            Gate  Closes  Walk  On time  Overnight
+    GAMBLE  lands Z 13:00      1%  arrive on time
+            is cancelled      99%  stay overnight
+
+    Arrivals with GAMBLE
+    Time       Chance  By then
+    13:00       1.00%    1.00%  on time
+    overnight  99.00%
+
+    """
+  with_tool(() => { expect answer_for(a_to_z, flights) == expected })
+}
+
+test "if none can be on time, the safest flight comes first, and then the earliest" with scenarios {
+  flights = """
+    flight RISKY A/1 10:00 10:15 Z/1 13:01 +0=90% cancelled=10%
+    flight SLOW A/1 09:30 09:45 Z/1 16:00 +0=100%
+    flight SOONER A/1 09:45 10:00 Z/1 14:00 +0=50% +200=50%
+    """
+  expected = """
+    From A/1 at 09:00 to Z by 13:00
+
+    No flight tonight can meet the deadline. Book SOONER: on time 0.00%, overnight 0.00%.
+
+    First flight  Gate  Closes  Departs  To  Due    On time     Late  Overnight
+    SOONER        1     09:45   10:00    Z   14:00    0.00%  100.00%      0.00%
+    SLOW          1     09:30   09:45    Z   16:00    0.00%  100.00%      0.00%
+    RISKY         1     10:00   10:15    Z   13:01    0.00%   90.00%     10.00%
+
+    Fallback card for SOONER
+    Flight  If it          Chance  Then         Gate  Closes  Walk  On time  Overnight
+    SOONER  lands Z 14:00     50%  arrive late
+            lands Z 17:20     50%  arrive late
+
+    Arrivals with SOONER
+    Time       Chance  By then
+    14:00      50.00%   50.00%  late
+    17:20      50.00%  100.00%  late
+    overnight   0.00%
+
+    """
+  with_tool(() => { expect answer_for(a_to_z, flights) == expected })
+}
+
+test "a chance is never rounded to 0% or to 100%" with scenarios {
+  flights = """
+    flight N A/1 10:00 10:15 Z/1 12:00 +0=99.9998% +61=0.0001% cancelled=0.0001%
+    """
+  expected = """
+    From A/1 at 09:00 to Z by 13:00
+
+    Book N: on time >99.99%, overnight <0.01%.
+
+    First flight  Gate  Closes  Departs  To  Due    On time    Late  Overnight
+    N             1     10:00   10:15    Z   12:00  >99.99%  <0.01%     <0.01%
+
+    Fallback card for N
+    Flight  If it            Chance  Then            Gate  Closes  Walk  On time  Overnight
+    N       lands Z 12:00  99.9998%  arrive on time
+            lands Z 13:01   0.0001%  arrive late
+            is cancelled    0.0001%  stay overnight
+
+    Arrivals with N
+    Time        Chance  By then
+    12:00      >99.99%  >99.99%  on time
+    13:01       <0.01%  >99.99%  late
+    overnight   <0.01%
+
+    """
+  with_tool(() => { expect answer_for(a_to_z, flights) == expected })
+}
+
 // By hand, from BOS/A7 NE209 strands the passenger in 3% + 75% * 1% * 2% + 22% * 2% of cases.
 test "--exact prints every digit" with scenarios {
   with_tool(() => {

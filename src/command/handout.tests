@@ -1,6 +1,6 @@
 // Worked examples of --handout.
 import server/scenarios { CommandResult, run_command }
-import ../main { answer_for, by_eleven, first_refusal, run_trip, walk_refusal, with_tool }
+import ../main { a_to_z, answer_for, by_eleven, first_refusal, run_trip, walk_refusal, with_tool }
 
 test "a handout has a row for whenever each flight lands" with scenarios {
   expected = """
@@ -69,6 +69,28 @@ test "--first and --exact apply to a handout" with scenarios {
     """
   with_tool(() => {
     expect run_trip("--handout --first NE101 --exact") == CommandResult { stdout: expected }
+  })
+}
+
+test "a handout says to take a dead end that --first names" with scenarios {
+  flights = """
+    flight GAMBLE A/1 10:00 10:15 Z/1 13:00 +0=1% cancelled=99%
+    flight SURE A/1 10:00 10:15 Z/1 13:01 +0=100%
+    flight DEAD A/1 09:30 09:45 H/1 11:00 +0=100%
+    walk H 10
+    """
+  expected = """
+    From A/1 at 09:00 to Z by 13:00
+
+    Take DEAD at A/1 (closes 09:30, walk 0 min): on time 0.00%, overnight 100.00%.
+    Landing times are when you're off the plane.
+
+    Flight  If it                   Then            Gate  Closes  Walk  On time  Overnight
+    DEAD    lands H 11:00 or later  stay overnight
+
+    """
+  with_tool(() => {
+    expect answer_for("{a_to_z} --first DEAD --handout", flights) == expected
   })
 }
 

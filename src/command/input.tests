@@ -1,5 +1,5 @@
 // Worked examples of input that's refused, and of names and lines that are typed in odd ways.
-import server/scenarios { run_command }
+import server/scenarios { CommandResult, run_command }
 import ../main {
   a_to_z, answer_for, evening, refusal, run_trip, to_seattle, walk_refusal, with_tool,
 }
@@ -26,6 +26,18 @@ test "a timetable that can't be used is refused" with scenarios {
       == refusal(`line 2: "soon" isn't a number of minutes`)
     expect run_command("- {to_seattle}", input: evening.replace("walk ORD", "#"))
       == walk_refusal("ORD/B2", "ORD/C7")
+  })
+}
+
+test "thirds that fall just short of 100% are refused" with scenarios {
+  flights = """
+    # Thirds
+
+    flight N A/1 10:00 10:15 Z/1 12:00 +0=33.3333% +30=33.3333% cancelled=33.3333%
+    """
+  with_tool(() => {
+    expect run_command(a_to_z, input: flights)
+      == refusal("line 3: the chances total 99.9999%, and have to total 100%")
   })
 }
 
@@ -60,5 +72,36 @@ test "a comment doesn't hide the lines after a CR" with scenarios {
     (flights, walks) = evening.utf8_lossy().cut_text("\nwalk")
     mixed = "{flights.replace("\n", "\r")}\nwalk SEA 10\nwalk{walks else ""}"
     expect run_command("- {to_seattle}", input: mixed) == run_trip()
+  })
+}
+
+test "an exported file may mix its line breaks and its spellings" with scenarios {
+  exported = "# exported\r"
+    + "flight in a/1 9:45 10:00 Málaga/1 11:00 +0=80% canceled=20%\r\n"
+    + "flight out MA\u{301}LAGA/1 11:15 11:30 z/1 13:00 +0=100%\r\n"
+  expected = """
+    From A/1 at 09:00 to Z by 13:00
+
+    Book IN: on time 80.00%, overnight 20.00%.
+
+    First flight  Gate  Closes  Departs  To      Due    On time   Late  Overnight
+    IN            1     09:45   10:00    MÁLAGA  11:00   80.00%  0.00%     20.00%
+
+    Fallback card for IN
+    Flight  If it               Chance  Then            Gate      Closes   Walk  On time  Overnight
+    IN      lands MÁLAGA 11:00     80%  take OUT        MÁLAGA/1  11:15   0 min  100.00%      0.00%
+            is cancelled           20%  stay overnight
+    OUT     lands Z 13:00         100%  arrive on time
+
+    Arrivals with IN
+    Time       Chance  By then
+    13:00      80.00%   80.00%  on time
+    overnight  20.00%
+
+    """
+  with_tool(() => {
+    scenarios.write_file("day.txt", exported)
+    expect run_command("day.txt --from a/1 --at 09:00 --to z --by 13:00")
+      == CommandResult { stdout: expected }
   })
 }

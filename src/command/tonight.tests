@@ -50,6 +50,23 @@ test "after midnight, tonight ends at that morning's 03:00" with scenarios {
   })
 }
 
+test "a start at 03:00 sharp has no flights left tonight" with scenarios {
+  flights = """
+    flight NOW A/1 03:00+1 03:15+1 Z/1 05:00+1 +0=100%
+    flight NEXT A/1 03:01+1 03:15+1 Z/1 06:01+1 +0=100%
+    """
+  expected = """
+    From A/1 at 03:00+1 to Z by 06:00+1
+    Left out as tomorrow's: 1 flight closing after 03:00+1
+
+    No flight can get to Z tonight. Stay overnight.
+
+    """
+  with_tool(() => {
+    expect answer_for("- --from A/1 --at 03:00+1 --to Z --by 06:00+1", flights) == expected
+  })
+}
+
 test "after 03:00, tonight ends at the next 03:00, on any day" with scenarios {
   flights = """
     flight N A/1 05:00+1 05:15+1 Z/1 07:00+1 +0=80% cancelled=20%

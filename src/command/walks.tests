@@ -1,6 +1,6 @@
 // Worked examples of walks that are missing, and of those between unannounced gates.
 import server/scenarios { run_command }
-import ../main { answer_for, by_eleven, walk_refusal, with_tool }
+import ../main { a_to_z, answer_for, by_eleven, walk_refusal, with_tool }
 
 test "a walk that only a handout needs is only asked for then" with scenarios {
   flights = """
@@ -31,6 +31,26 @@ test "a walk that only a handout needs is only asked for then" with scenarios {
   with_tool(() => {
     expect answer_for(by_eleven, flights) == expected
     expect run_command("{by_eleven} --handout", input: flights) == walk_refusal("ORD/B2", "ORD/D1")
+  })
+}
+
+// IN's rows need a walk at H, and then LEFT's and RIGHT's each need one where they land.
+test "a handout asks for its missing walks one at a time" with scenarios {
+  flights = """
+    flight IN    A/1 09:30 09:30 H/1 10:00 +0=100%
+    flight LEFT  H/1 10:10 10:10 L/1 11:00 +0=100%
+    flight RIGHT H/2 10:30 10:30 R/1 11:00 +0=100%
+    flight L1    L/1 11:10 11:10 Z/1 12:00 +0=100%
+    flight L2    L/2 11:30 11:30 Z/1 12:30 +0=100%
+    flight R1    R/1 11:10 11:10 Z/1 12:10 +0=100%
+    flight R2    R/2 11:30 11:30 Z/1 12:30 +0=100%
+
+    """
+  trip = "{a_to_z} --handout"
+  with_tool(() => {
+    expect run_command(trip, input: flights) == walk_refusal("H/1", "H/2")
+    expect run_command(trip, input: "{flights}walk H 5") == walk_refusal("R/1", "R/2")
+    expect run_command(trip, input: "{flights}walk H 5\nwalk R 5") == walk_refusal("L/1", "L/2")
   })
 }
 
@@ -107,5 +127,40 @@ test "a walk between two unannounced gates is asked for if nothing gives it" wit
   with_tool(() => {
     expect run_command("- --from A/1 --at 09:00 --to Z --by 14:00", input: flights)
       == walk_refusal("H/{gate}", "H/{gate}")
+  })
+}
+
+test "walks aren't chained, and a gate named TBC is one real gate" with scenarios {
+  flights = """
+    flight SOON A/2 09:15 09:30 Z/1 11:00 +0=100%
+    flight IN A/1 09:30 09:45 H/TBC 11:00 +0=75% +1=25%
+    flight OUT H/TBC 11:01 11:15 Z/1 12:30 +0=100%
+    walk A/DESK A/1 2
+    walk A/1 A/2 3
+    walk A 20
+    walk H 45
+    """
+  expected = """
+    From A/DESK at 09:00 to Z by 13:00
+
+    Book IN: on time 75.00%, overnight 25.00%.
+
+    First flight  Gate  Closes  Departs  To  Due    On time   Late  Overnight
+    IN            1     09:30   09:45    H   11:00   75.00%  0.00%     25.00%
+
+    Fallback card for IN
+    Flight  If it          Chance  Then            Gate   Closes   Walk  On time  Overnight
+    IN      lands H 11:00     75%  take OUT        H/TBC  11:01   0 min  100.00%      0.00%
+            lands H 11:01     25%  stay overnight
+    OUT     lands Z 12:30    100%  arrive on time
+
+    Arrivals with IN
+    Time       Chance  By then
+    12:30      75.00%   75.00%  on time
+    overnight  25.00%
+
+    """
+  with_tool(() => {
+    expect answer_for("- --from A/DESK --at 09:00 --to Z --by 13:00", flights) == expected
   })
 }
