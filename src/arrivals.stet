@@ -5,7 +5,8 @@ import ./card { Card, Event, Leg, Row, card_gives_quoted_odds, chance_by_rows }
 import ./chance { Chance, Weight, certain }
 import ./clock { Time }
 import ./odds { Ending, Odds }
-import ./plan { Advice, Plan, Trip }
+import ./plan { Advice, Plan }
+import ./trip { Trip }
 
 part proofs/arrivals
 

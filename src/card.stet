@@ -4,8 +4,9 @@ import ./board { Offer }
 import ./chance { certain }
 import ./clock { Time }
 import ./odds { Ending }
-import ./plan { Advice, Plan, Trip, average_at_any_depth }
+import ./plan { Advice, Plan, average_at_any_depth }
 import ./timetable { Flight, Gate, Outcome, Walk, Walks, stated_walk }
+import ./trip { Trip }
 
 part proofs/card
 

@@ -3,8 +3,9 @@ import ./board { Offer, first_usable, is_best_rank, none_usable_before }
 import ./card
 import ./clock { Time }
 import ./odds
-import ./plan { Advice, Plan, Trip }
+import ./plan { Advice, Plan }
 import ./timetable { Fate, Flight, Gate, Walk, Walks, Whereabouts, has_time, stated_walk }
+import ./trip { Trip }
 
 part proofs/handout
 

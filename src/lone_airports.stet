@@ -1,7 +1,7 @@
 // Finds the airports that may have been mistyped on a flight's line. A slip there cuts that flight
 // off from the rest of the timetable.
-import ./plan { Trip }
 import ./timetable { Flight, Timetable, Walks }
+import ./trip { Trip }
 
 // Whether just one flight uses an airport, and neither a walk line nor the trip names it.
 pub spec fn needs_check(schedule: Timetable, trip: Trip, airport: Text) -> Bool {

@@ -5,94 +5,16 @@ import system
 import ./arrivals { Arrivals, arrivals_match_quote }
 import ./board { Offer }
 import ./card { Card }
-import ./clock { MissingDay, Time, TypedTime }
+import ./clock { MissingDay }
 import ./handout { Handout }
 import ./lone_airports
+import ./options { Options }
 import ./parse { BadLine }
-import ./plan { Plan, Trip }
+import ./plan { Plan }
 import ./report { Digits }
-import ./timetable { Gate, MissingWalk, Timetable, Whereabouts, standard_spelling }
+import ./timetable { Gate, MissingWalk, standard_spelling }
+import ./trip { BadTrip, Trip, is_named }
 import ./unused_gates
-
-// Works out a passenger's odds of arriving tonight, and recommends a first flight.
-data Options {
-  timetable: cli.FileOrDash,
-  from: Gate,     // where the passenger is, such as BOS/A1
-  at: TypedTime,  // when they can set off from there, such as 15:30 or 00:10+1
-  to: Text,       // the airport that they're going to
-  by: Time,       // their deadline, such as 23:00 or 01:30+1
-  // a gate that closes later is tomorrow's (the first 03:00 at or after --at by default)
-  last_boarding: Time?,
-  first: Text?,      // print the card for this first flight, in place of the best one
-  full: List<Text>,  // leave out this flight, which has no seat for the passenger
-  exact: Bool,       // print every digit of each chance
-  handout: Bool,     // print just a sheet to take along, with advice for any landing time
-}
-
-Options is cli.Cli {
-  timetable as "TIMETABLE",
-  from as "--from AIRPORT/GATE",
-  at as "--at TIME",
-  to as "--to AIRPORT",
-  by as "--by TIME",
-  last_boarding as "--last-boarding TIME",
-  first as "--first FLIGHT",
-  full as "--full FLIGHT"
-}
-
-// A trip that makes no sense. Most are typing mistakes, which mustn't be answered with "overnight".
-data BadTrip { message: Text }
-
-fn trip_from(options: Options, schedule: Timetable) -> Trip {
-  start = options.at.resolve()
-  destination = standard_spelling(options.to)
-  if not schedule.has_gate(options.from) {
-    fail BadTrip { message: "--from: the timetable has no flight or walk at {options.from}" }
-  }
-
-  if not schedule.has_airport(destination) {
-    fail BadTrip { message: "--to: the timetable has no airport {destination}" }
-  }
-
-  if destination == options.from.airport {
-    fail BadTrip { message: "the passenger is already at {destination}" }
-  }
-
-  if options.by.minutes < start.minutes { fail before_start("--by") }
-  last_boarding = options.last_boarding else start.night_end()
-  if last_boarding.minutes < start.minutes { fail before_start("--last-boarding") }
-
-  Trip {
-    start: Whereabouts { gate: options.from, time: start },
-    destination,
-    deadline: options.by,
-    last_boarding,
-    full: full_flights(options.full, schedule),
-  }
-}
-
-spec fn is_named(name: Text, names: [Text]) -> Bool {
-  any typed in names { standard_spelling(typed) == name }
-}
-
-fn full_flights(names: [Text], schedule: Timetable) -> Set<Text> {
-  claim if succeeds {
-    every name: Text { result.has(name) == is_named(name, names) }
-  }
-
-  full = Set.of(names.map(name => standard_spelling(name)))
-  var unknown = copy full
-  for flight in schedule.flights { unknown.swap_remove(flight.name) }
-  if names.first_where(name => unknown.has(standard_spelling(name))) is some(mistyped) {
-    fail BadTrip { message: "--full: the timetable has no flight {mistyped}" }
-  }
-
-  full
-}
-
-fn before_start(option: Str) -> BadTrip {
-  BadTrip { message: "{option} is before --at (after midnight, write a time as 00:15+1)" }
-}
 
 // Returns the flight that the card starts with, or none if there's nothing to book.
 fn booked_flight(plan: Plan, wanted: Text?) -> Frozen<Offer>? {
@@ -189,10 +111,10 @@ fn answer(options: Options, text: Str) -> Text {
   // **Every answer warns of the lone airports,** each once, and of no others.
   claim if succeeds { report.airport_warning.calls.size == 1 }
   claim before report.airport_warning(airports) {
-    last Plan.new(schedule, trip) returned _
+    last Plan.new(schedule, asked) returned _
       and airports.all_distinct(airport => airport)
       and every airport: Text {
-        airports.has(airport) == lone_airports.needs_check(schedule, trip, airport)
+        airports.has(airport) == lone_airports.needs_check(schedule, asked, airport)
       }
   }
 
@@ -235,7 +157,7 @@ fn answer(options: Options, text: Str) -> Text {
   }
 
   schedule = parse.parse_timetable(text)
-  plan = Plan.new(schedule, trip_from(options, schedule))
+  plan = Plan.new(schedule, Trip.new(options, schedule))
   digits: Digits = if options.exact { :exact } else { :rounded }
   offers = plan.first_flights()  // A walk that's missing here is asked for even with --handout.
   booked = booked_flight(plan, options.first)

@@ -3,20 +3,13 @@ import big { power }
 import ./board { Board, Offer, first_usable }
 import ./chance { certain }
 import ./clock { Time }
-import ./odds { Branch, Ending, Odds, average, can_arrive, is_no_worse, is_on_time }
+import ./odds { Branch, Ending, Odds, average, can_arrive, is_no_worse }
 import ./timetable {
   Fate, Flight, Outcome, Timetable, Walk, Walks, Whereabouts, has_time, has_unique_names, may_fly,
 }
+import ./trip { Trip }
 
 part strategy, proofs/plan, proofs/strategy
-
-pub data Trip {
-  start: Whereabouts,
-  destination: Text,  // an airport
-  deadline: Time,
-  last_boarding: Time,      // A flight whose gate closes any later is tomorrow's.
-  full: Set<Text> = Set(),  // the names of the flights that have no seat for this passenger
-}
 
 pub type Plan {
   pub readonly trip: Trip,
@@ -57,12 +50,6 @@ pub spec fn Plan.advice_for(self, here: Whereabouts) -> Advice {
 
 pub spec fn Plan.advice_after(self, flight: Flight, outcome: Outcome) -> Advice {
   @advice_for(flight.leaves(outcome.fate))
-}
-
-// How a journey ends that arrives at this time, or never does.
-pub spec fn Trip.ending(self, arrival: Time?) -> Ending {
-  time = arrival else return :stranded
-  if time.minutes <= @deadline.minutes { :on_time } else { :late }
 }
 
 // The most flights that a passenger may try by following this advice.
@@ -116,31 +103,6 @@ pub spec fn Plan.weighs_all(self, flights: [Flight]) -> Bool {
 pub fn Advice.walk_after(self, flight: Flight, fate: Fate) -> Walk? {
   :go_to(next) = self else return none
   Walk { from: flight.leaves(fate).gate, to: next.flight.from }
-}
-
-pub fn Trip.is_tomorrow(self, flight: Flight) -> Bool {
-  flight.closes.minutes > @last_boarding.minutes
-}
-
-// Whether a flight that's left out as tomorrow's has a seat, and might land at the destination on
-// time. It may be one that the passenger can't reach.
-pub fn Trip.may_gain_by_boarding_later(self, flights: [Flight]) -> Bool {
-  flights.any(flight => {
-    @is_tomorrow(flight)
-      and not @full.has(flight.name)
-      and flight.to.airport == @destination
-      and flight.outcomes.any(outcome => {
-        outcome.fate is :lands(time) and outcome.weight > 0 and is_on_time(time, @deadline)
-      })
-  })
-}
-
-fn Trip.could_use(self, flight: Flight) -> Bool {
-  flight.closes.minutes > @start.time.minutes
-    and not @is_tomorrow(flight)
-    and not @full.has(flight.name)
-    and flight.from.airport != @destination
-    and flight.outcomes.any(outcome => outcome.fate is not :cancelled and outcome.weight > 0)
 }
 
 // Fails if it needs a walk that the timetable doesn't give.

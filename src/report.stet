@@ -8,8 +8,9 @@ import ./chance { Chance }
 import ./clock { Time }
 import ./handout { Handout, Span }
 import ./odds
-import ./plan { Advice, Plan, Trip }
+import ./plan { Advice, Plan }
 import ./timetable { Flight, Gate, Whereabouts }
+import ./trip { Trip }
 
 pub type Digits = rounded | exact
 

@@ -1,8 +1,9 @@
 // Helpers for the tests of several modules.
 import ./clock { Time }
 import ./parse
-import ./plan { Plan, Trip }
+import ./plan { Plan }
 import ./timetable { Gate, Whereabouts }
+import ./trip { Trip }
 
 // QUICK is due first, but has only the day's last flight to connect to. SAFE has a second chance.
 pub const two_hubs = """
