@@ -1,8 +1,16 @@
 // Times and lengths of time, in whole minutes.
 
 const minutes_per_day = 24 * 60
+
+// Until 03:00, it's still the night before. So that's when tonight ends, and it's also why a start
+// or a closing time up to then has to say its day. Changing this changes both rules.
 const small_hours_end = 3 * 60
-const not_a_time = "must be a time such as 18:30, or 00:15+1 after midnight"
+
+pub const time_form = "a time such as 18:30, or 00:15+1 after midnight"
+const not_a_time = "must be {time_form}"
+
+// For times that are out of order, where the likely cause is a forgotten +1.
+pub const midnight_hint = "after midnight, write a time as 00:15+1"
 
 // The range is only there to keep sums from overflowing. It spans thousands of years.
 pub type Minutes = Int where 0 <= it <= u32.max_value()

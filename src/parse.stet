@@ -2,7 +2,7 @@
 import big { Nat }
 import unicode
 import ./chance { Chance, certain }
-import ./clock { Time, TypedTime }
+import ./clock { Time, TypedTime, midnight_hint, time_form }
 import ./timetable { Fate, Flight, Gate, Outcome, Timetable, Walks }
 
 pub data BadLine { line_number: Int, message: Text }
@@ -12,7 +12,6 @@ data Mistake { message: Text }
 
 const flight_form = "flight NAME AIRPORT/GATE CLOSES DEPARTS AIRPORT/GATE DUE OUTCOME..."
 const walk_forms = "walk AIRPORT/GATE AIRPORT/GATE MINUTES, or walk AIRPORT MINUTES"
-const time_form = "a time such as 18:30, or 00:15+1 after midnight"
 
 pub fn parse_timetable(text: Str) -> Timetable {
   claim if succeeds { timetable.has_unique_names(result.flights) }
@@ -155,6 +154,4 @@ fn expected(form: Str) -> Mistake { Mistake { message: "expected {form}" } }
 fn is_not(word: Str, what: Str) -> Mistake { Mistake { message: "\"{word}\" isn't {what}" } }
 fn listed_twice(what: Str) -> Mistake { Mistake { message: "{what} is listed twice" } }
 
-fn out_of_order(problem: Str) -> Mistake {
-  Mistake { message: "{problem} (after midnight, write a time as 00:15+1)" }
-}
+fn out_of_order(problem: Str) -> Mistake { Mistake { message: "{problem} ({midnight_hint})" } }

@@ -1,5 +1,5 @@
 // What the passenger wants, and which flights count for them.
-import ./clock { Time }
+import ./clock { Time, midnight_hint }
 import ./odds { Ending, is_on_time }
 import ./options { Options }
 import ./timetable { Flight, Timetable, Whereabouts, standard_spelling }
@@ -44,7 +44,7 @@ pub fn Trip.new(options: Options, schedule: Timetable) -> Trip {
 }
 
 fn before_start(option: Str) -> BadTrip {
-  BadTrip { message: "{option} is before --at (after midnight, write a time as 00:15+1)" }
+  BadTrip { message: "{option} is before --at ({midnight_hint})" }
 }
 
 pub spec fn is_named(name: Text, names: [Text]) -> Bool {
