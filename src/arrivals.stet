@@ -60,7 +60,7 @@ pub proof fn arrivals_match_quote(
   offer: Frozen<Offer>,
 ) {
   require arrivals.come_from(card), card.follows(plan), offer.flight == card.legs[0].flight
-  require plan.offers_at(offer.flight.from.airport).has(offer)
+  require plan.offers(offer)
   claim arrivals.add_up_to(offer.odds, plan.trip)
 
   depth = arrivals.depth + offer.odds.depth

@@ -112,7 +112,7 @@ pub fn Card.new(plan: Plan, first: Flight) -> Card {
 
   // Each fallback closes later than the flight that leads to it, so `first` stays in front.
   spec unsorted = legs
-  in_order = legs.sorted_by(leg => (leg.flight.closes.minutes, leg.flight.name[..]))
+  in_order = legs.sorted_by(leg => leg.flight.closing_order())
   proof all_are_found(plan, first, unsorted, seen, in_order)
   Card { legs: in_order }
 }
@@ -175,7 +175,7 @@ pub proof fn card_gives_quoted_odds(
   ending: Ending,
   depth: Int,
 ) {
-  require card.follows(plan), plan.offers_at(offer.flight.from.airport).has(offer)
+  require card.follows(plan), plan.offers(offer)
   require any leg in card.legs { leg.flight == offer.flight }
   require depth >= offer.odds.depth
   decreases depth

@@ -81,11 +81,7 @@ pub spec fn Leg.follows(self, plan: Plan) -> Bool {
 }
 
 pub spec fn Handout.follows(self, plan: Plan) -> Bool {
-  every leg in @legs { is_offered(plan, leg.offer) and leg.follows(plan) }
-}
-
-pub spec fn is_offered(plan: Plan, offer: Frozen<Offer>) -> Bool {
-  plan.offers_at(offer.flight.from.airport).has(offer)
+  every leg in @legs { plan.offers(leg.offer) and leg.follows(plan) }
 }
 
 // What would hurt is landing at the very end of a row, and finding the gate shut. This says that a
@@ -216,7 +212,7 @@ fn Leg.onward(self) -> List<Frozen<Offer>> {
 
 // Fails if a row hangs on a walk that the timetable doesn't give.
 pub fn Handout.new(plan: Plan, first: Frozen<Offer>) -> Handout {
-  proved require is_offered(plan, first)
+  proved require plan.offers(first)
 
   // **The handout starts with the booked flight,** and has that flight's own odds.
   claim if succeeds { result.legs[0].offer == first }
@@ -250,7 +246,7 @@ pub fn Handout.new(plan: Plan, first: Frozen<Offer>) -> Handout {
 
   // Each onward flight closes later than the one that leads to it, so `first` stays in front.
   spec unsorted = legs
-  legs.sort_by(leg => (leg.offer.flight.closes.minutes, leg.offer.flight.name[..]))
+  legs.sort_by(leg => leg.offer.flight.closing_order())
   proof sorting_keeps_legs(plan, first, unsorted, legs)
   proof all_are_found(plan, unsorted, covered, legs)
   Handout { legs }

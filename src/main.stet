@@ -19,8 +19,7 @@ import ./unused_gates
 // Returns the flight that the card starts with, or none if there's nothing to book.
 fn booked_flight(plan: Plan, wanted: Text?) -> Frozen<Offer>? {
   claim if succeeds and result is some(first) {
-    plan.offers_at(first.flight.from.airport).has(first)
-      and timetable.has_time(plan.walks, plan.trip.start, first.flight)
+    plan.offers(first) and timetable.has_time(plan.walks, plan.trip.start, first.flight)
   }
 
   // Unless another is asked for, it's the advised one.

@@ -37,6 +37,11 @@ pub spec fn Plan.offers_at(self, airport: Text) -> [Frozen<Offer>] {
   if @boards.get(airport) is some(found) { found.offers } else { [] }
 }
 
+// Whether the plan weighs this offer's flight, and gives it just these odds.
+pub spec fn Plan.offers(self, offer: Frozen<Offer>) -> Bool {
+  @offers_at(offer.flight.from.airport).has(offer)
+}
+
 pub spec fn Plan.weighs(self, flight: Flight) -> Bool {
   any offer in @offers_at(flight.from.airport) { offer.flight == flight }
 }
@@ -141,10 +146,10 @@ pub fn Plan.new(schedule: Timetable, trip: Trip) -> Plan {
   }
 
   // Whatever becomes of a flight, the next one has to close later. So by the time that we reach it,
-  // all that could follow it have their odds. The name settles ties, whatever the file's order.
+  // all that could follow it have their odds.
   flights = schedule.flights
     .filter(flight => trip.could_use(flight))
-    .sorted_by(flight => (flight.closes.minutes, flight.name[..]))
+    .sorted_by(flight => flight.closing_order())
   var plan = Plan { trip, walks: schedule.walks, boards: Map() }
   for at, flight in reverse flights {
     invariant every other: Flight { plan.weighs(other) == flights[at..].has(other) }

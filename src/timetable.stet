@@ -79,6 +79,10 @@ pub spec fn may_fly(flight: Flight) -> Bool {
   any outcome in flight.outcomes { outcome.fate is :lands(_) and outcome.weight > 0 }
 }
 
+// A key that sorts flights by when their gates close. The name settles ties, so the order of the
+// timetable's lines never matters.
+pub fn Flight.closing_order(self) -> (Minutes, Str) { (@closes.minutes, @name[..]) }
+
 // Returns where this fate leaves a passenger, and when they find out.
 pub fn Flight.leaves(self, fate: Fate) -> Whereabouts {
   // Nobody hears of a cancellation before the gate closes, or of a delay before they've landed.

@@ -49,7 +49,7 @@ proof fn advice_stands(offers: [Frozen<Offer>], walks: Walks, here: Whereabouts,
 spec fn leads_on(plan: Plan, flight: Flight, row: Row) -> Bool {
   is_safe(plan.walks, flight, row)
     and (row.advice is not :go_to(next)
-      or (is_offered(plan, next) and flight.closes.minutes < next.flight.closes.minutes))
+      or (plan.offers(next) and flight.closes.minutes < next.flight.closes.minutes))
 }
 
 proof fn landing_leads_on(plan: Plan, flight: Flight, earliest: Time, rows: [Row], row: Row) {
@@ -69,7 +69,7 @@ spec fn Leg.is_sound(self, plan: Plan) -> Bool {
 }
 
 spec fn may_follow(plan: Plan, first: Frozen<Offer>, offer: Frozen<Offer>) -> Bool {
-  is_offered(plan, offer)
+  plan.offers(offer)
     and (offer == first or first.flight.closes.minutes < offer.flight.closes.minutes)
 }
 
@@ -96,7 +96,7 @@ spec fn Leg.leads_only_to(self, covered: Set<Text>, waiting: [Frozen<Offer>]) ->
 proof fn all_are_found(plan: Plan, legs: [Leg], covered: Set<Text>, in_order: [Leg]) {
   require is_permutation(in_order, legs), are_named(legs, covered)
   require every leg in legs { leg.leads_only_to(covered, []) }
-  require every leg in in_order { leg.is_sound(plan) and is_offered(plan, leg.offer) }
+  require every leg in in_order { leg.is_sound(plan) and plan.offers(leg.offer) }
   claim is_complete(in_order)
 
   prove every leg in in_order { plan.weighs(leg.offer.flight) }
@@ -119,6 +119,6 @@ proof fn sorting_keeps_legs(plan: Plan, first: Frozen<Offer>, legs: [Leg], in_or
     in_order[0].offer.flight.closes.minutes <= leg.offer.flight.closes.minutes
   }
 
-  claim every leg in in_order { leg.is_sound(plan) and is_offered(plan, leg.offer) }
+  claim every leg in in_order { leg.is_sound(plan) and plan.offers(leg.offer) }
   claim in_order.size > 0 and in_order[0].offer == first
 }
