@@ -1,11 +1,13 @@
 // Follows a card forward, to find the chance of each arrival time.
 import big { Nat, power }
 import ./board { Offer }
-import ./card { Card, Event, Leg, Row, card_gives_quoted_odds, chance_by_rows }
+import ./card { Card, Event, card_gives_quoted_odds, chance_by_rows, has_each_outcome }
 import ./chance { Chance, Weight, certain }
 import ./clock { Time }
+import ./leg { Leg, Row }
 import ./odds { Ending, Odds }
 import ./plan { Advice, Plan }
+import ./timetable { Outcome }
 import ./trip { Trip }
 
 part proofs/arrivals
@@ -47,7 +49,7 @@ pub spec fn Arrivals.come_from(self, card: Card) -> Bool {
   every event: Event {
     every more: Size {
       @count(event) * power(certain, more)
-        == card.chance(card.legs[0].flight.name, event, @depth + more)
+        == card.chance(card.legs[0].offer.flight.name, event, @depth + more)
     }
   }
 }
@@ -59,7 +61,7 @@ pub proof fn arrivals_match_quote(
   plan: Plan,
   offer: Frozen<Offer>,
 ) {
-  require arrivals.come_from(card), card.follows(plan), offer.flight == card.legs[0].flight
+  require arrivals.come_from(card), card.follows(plan), offer.flight == card.legs[0].offer.flight
   require plan.offers(offer)
   claim arrivals.add_up_to(offer.odds, plan.trip)
 
@@ -78,9 +80,9 @@ pub fn Arrivals.of(card: Card) -> Arrivals {
   // **Each arrival time has just the chance that following the card gives it.**
   claim result.come_from(card)
 
-  legs = Map.of(card.legs, leg => (leg.flight.name, leg))
+  legs = Map.of(card.legs, leg => (leg.offer.flight.name, leg))
   var counts = Map<Progress, Nat>(), depth: Size = 0
-  counts[:trying(card.first().name)] = Nat.from_u64(1)
+  counts[:trying(card.first().flight.name)] = Nat.from_u64(1)
 
   // This ends, because each flight that's tried closes later than the one before.
   while counts.any((progress, _) => progress is :trying(_)) {
@@ -121,7 +123,11 @@ pub fn Arrivals.of(card: Card) -> Arrivals {
 }
 
 // Lets everyone who's still traveling try one flight. The counts that come back are one deeper.
-fn after_one_flight(counts: Map<Progress, Nat>, legs: Map<Text, Leg>) -> Map<Progress, Nat> {
+fn after_one_flight(
+  counts: Map<Progress, Nat>,
+  legs: Map<Text, Leg<Outcome>>,
+) -> Map<Progress, Nat> {
+  proved require every _, leg in legs { has_each_outcome(leg) }
   claim total(result) == total(counts) * certain
   claim every question: Question {
     if question.depth >= 0 and are_on_card(legs, question.card) {
@@ -151,7 +157,8 @@ fn after_one_flight(counts: Map<Progress, Nat>, legs: Map<Text, Leg>) -> Map<Pro
   next
 }
 
-fn share_out(edit counts: Map<Progress, Nat>, count: Nat, leg: Leg) {
+fn share_out(edit counts: Map<Progress, Nat>, count: Nat, leg: Leg<Outcome>) {
+  proved require has_each_outcome(leg)
   claim total(counts) == total(old counts) + count.value() * certain
   claim every question: Question {
     question.rise(old counts, counts) == count.value() * question.after_rows(leg.rows)
@@ -159,9 +166,9 @@ fn share_out(edit counts: Map<Progress, Nat>, count: Nat, leg: Leg) {
 
   for at, row in leg.rows {
     invariant total(counts)
-      == total(old counts) + count.value() * leg.rows[..at].sum(done => done.outcome.weight)
+      == total(old counts) + count.value() * leg.rows[..at].sum(done => done.case.weight)
 
-    add_share(edit counts, progress_after(row.advice), count, row.outcome.weight)
+    add_share(edit counts, progress_after(row.advice), count, row.case.weight)
   }
 }
 

@@ -2,7 +2,7 @@ import ./samples { plan_for, two_hubs }
 
 fn arrivals_for(text: Str) -> List<Text> {
   plan = plan_for(text)
-  arrivals = Arrivals.of(Card.new(plan, plan.first_flights()[0].flight))
+  arrivals = Arrivals.of(Card.new(plan, plan.first_flights()[0]))
   arrivals.by_time.map(((time, count)) => "{time} {arrivals.chance(count).exact()}")
     + ["stranded {arrivals.chance(arrivals.stranded).exact()}"]
 }

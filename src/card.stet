@@ -3,50 +3,44 @@ import big { power }
 import ./board { Offer }
 import ./chance { certain }
 import ./clock { Time }
+import ./leg { Leg, Row, has_leg, is_complete }
 import ./odds { Ending }
 import ./plan { Advice, Plan, average_at_any_depth }
-import ./timetable { Flight, Gate, Outcome, Walk, Walks, stated_walk }
+import ./search { Search }
+import ./timetable { Flight, Outcome, Walks, stated_walk }
 import ./trip { Trip }
 
 part proofs/card
 
-pub data Row { outcome: Outcome, advice: Advice }
-
-pub type Leg { pub readonly flight: Flight, pub readonly rows: List<Row> }
-  // There's a row for every outcome of the flight.
-  claim @rows.map(row => row.outcome) == @flight.outcomes
-  claim @rows.sum(row => row.outcome.weight) == certain
-
 // The first leg is the booked flight, and the rest are in the order that their gates close.
-pub type Card { pub readonly legs: List<Leg> }
+pub type Card { pub readonly legs: List<Leg<Outcome>> }
   claim @legs.size > 0
-  claim @legs.all_distinct(leg => leg.flight.name)
+  claim @legs.all_distinct(leg => leg.offer.flight.name)
+  claim every leg in @legs { has_each_outcome(leg) }
   // **The card never runs out.** It has a leg for each flight that it advises.
   claim is_complete(@legs)
 
-pub spec fn is_complete(legs: [Leg]) -> Bool {
-  every leg in legs {
-    every row in leg.rows {
-      row.advice is not :go_to(next) or any onward in legs { onward.flight == next.flight }
-    }
-  }
+// Whether there's a row for every outcome of the flight.
+pub spec fn has_each_outcome(leg: Leg<Outcome>) -> Bool {
+  leg.rows.map(row => row.case) == leg.offer.flight.outcomes
+    and leg.rows.sum(row => row.case.weight) == certain
 }
 
 // Each row has the plan's advice for the gate and the time that it leaves the passenger at, and so
 // depends on nothing else that happens.
 pub spec fn Card.follows(self, plan: Plan) -> Bool {
-  every leg in @legs { plan.weighs(leg.flight) and leg.follows(plan) }
+  every leg in @legs { plan.offers(leg.offer) and has_advice_of(plan, leg) }
 }
 
-pub spec fn Leg.follows(self, plan: Plan) -> Bool {
-  every row in @rows { row.advice == plan.advice_after(@flight, row.outcome) }
+pub spec fn has_advice_of(plan: Plan, leg: Leg<Outcome>) -> Bool {
+  every row in leg.rows { row.advice == plan.advice_after(leg.offer.flight, row.case) }
 }
 
 // What would hurt is finding the gate shut. This says that a row never leads to that, in terms of
 // the two flights alone.
-pub spec fn is_safe(walks: Walks, flight: Flight, row: Row) -> Bool {
+pub spec fn is_safe(walks: Walks, flight: Flight, row: Row<Outcome>) -> Bool {
   :go_to(next) = row.advice else return true
-  (gate, free_at) = match row.outcome.fate {
+  (gate, free_at) = match row.case.fate {
     :lands(landing) => (flight.to, landing)
     :cancelled => (flight.from, flight.closes)
   }
@@ -56,27 +50,24 @@ pub spec fn is_safe(walks: Walks, flight: Flight, row: Row) -> Bool {
     and free_at.minutes + walk < next.flight.closes.minutes
 }
 
-// Every leg of every card is made here.
-fn Leg.new(plan: Plan, flight: Flight) -> Leg {
-  claim if succeeds { result.flight == flight }
-  claim if succeeds { result.follows(plan) }
+fn leg_for(plan: Plan, offer: Frozen<Offer>) -> Leg<Outcome> {
   claim if succeeds {
-    every row in result.rows { is_safe(plan.walks, flight, row) }
+    result.offer == offer and is_sound(plan, result) and result.leads_on(plan)
   }
 
-  rows = flight.outcomes.map(outcome => Row {
-    outcome,
-    advice: plan.advise(flight.leaves(outcome.fate)),
+  rows = offer.flight.outcomes.map(outcome => Row {
+    case: outcome,
+    advice: plan.advise(offer.flight.leaves(outcome.fate)),
   })
 
-  Leg { flight, rows }
+  Leg { offer, rows }
 }
 
-pub fn Card.new(plan: Plan, first: Flight) -> Card {
-  proved require plan.weighs(first)
+pub fn Card.new(plan: Plan, first: Frozen<Offer>) -> Card {
+  proved require plan.offers(first)
 
   // **The card starts with the booked flight.**
-  claim if succeeds { result.legs[0].flight == first }
+  claim if succeeds { result.legs[0].offer == first }
 
   // **No second sight.**
   claim if succeeds { result.follows(plan) }
@@ -84,60 +75,22 @@ pub fn Card.new(plan: Plan, first: Flight) -> Card {
   // **Every connection on the card can be made.**
   claim if succeeds {
     every leg in result.legs {
-      every row in leg.rows { is_safe(plan.walks, leg.flight, row) }
+      every row in leg.rows { is_safe(plan.walks, leg.offer.flight, row) }
     }
   }
 
-  var legs = List<Leg>(), waiting: List<Flight> = [first], seen = Set<Text>()
-  while waiting.pop() is some(flight) {
-    spec found = legs.map(leg => leg.flight) + waiting
+  var search = Search<Outcome>.new(first)
+  while search.next() is some(offer) {
+    invariant search.is_on_track(plan, first)
+    invariant every leg in search.legs { is_sound(plan, leg) }
 
-    invariant every leg in legs { leg.follows(plan) and leads_only_to(leg.rows, seen) }
-    invariant is_tracked(plan, first, found, seen)
-
-    leg = Leg.new(plan, flight)
-    for at, row in leg.rows {
-      invariant every done in legs { leads_only_to(done.rows, seen) }
-      invariant leads_only_to(leg.rows[..at], seen)
-      invariant is_tracked(plan, first, legs.map(done => done.flight) + [flight] + waiting, seen)
-
-      if row.advice is :go_to(next) and not seen.has(next.flight.name) {
-        seen.add(next.flight.name)
-        waiting.push(next.flight)
-      }
-    }
-
-    legs.push(leg)
+    search.add(leg_for(plan, offer))
   }
 
-  // Each fallback closes later than the flight that leads to it, so `first` stays in front.
-  spec unsorted = legs
-  in_order = legs.sorted_by(leg => leg.flight.closing_order())
-  proof all_are_found(plan, first, unsorted, seen, in_order)
-  Card { legs: in_order }
+  Card { legs: search.into_legs() }
 }
 
-pub fn Card.first(self) -> read Flight { @legs[0].flight }
-
-// Returns the walk to the first flight, and one for each row that advises a flight.
-pub fn Card.walks(self, start: Gate) -> List<Walk> {
-  claim every walk: Walk {
-    result.has(walk)
-      == (walk == Walk { from: start, to: @legs[0].flight.from } or any leg in @legs {
-        any row in leg.rows {
-          row.advice is :go_to(next)
-            and walk
-              == Walk { from: leg.flight.leaves(row.outcome.fate).gate, to: next.flight.from }
-        }
-      })
-  }
-
-  onward = @legs.flat_map(leg => {
-    leg.rows.filter_map(row => row.advice.walk_after(leg.flight, row.outcome.fate))
-  })
-
-  [Walk { from: start, to: @first().from }] + onward
-}
+pub fn Card.first(self) -> read Frozen<Offer> { @legs[0].offer }
 
 // Something that a passenger may want to know the chance of.
 pub spec type Event = arrives_at(Time) | ends(Trip, Ending)
@@ -156,9 +109,9 @@ pub spec fn Card.chance(self, name: Text, event: Event, depth: Int) -> Int {
   decreases depth
 
   if depth <= 0 { return 0 }
-  leg = @legs.first_where(listed => listed.flight.name == name) else return 0
+  leg = @legs.first_where(listed => listed.offer.flight.name == name) else return 0
   leg.rows.sum(
-    row => row.outcome.weight * match row.advice {
+    row => row.case.weight * match row.advice {
       :go_to(next) => @chance(next.flight.name, event, depth - 1)
       :arrived(time) => if event.happens(time) { power(certain, depth - 1) } else { 0 }
       :stay_overnight => if event.happens(none) { power(certain, depth - 1) } else { 0 }
@@ -176,14 +129,14 @@ pub proof fn card_gives_quoted_odds(
   depth: Int,
 ) {
   require card.follows(plan), plan.offers(offer)
-  require any leg in card.legs { leg.flight == offer.flight }
+  require has_leg(card.legs, offer.flight)
   require depth >= offer.odds.depth
   decreases depth
   claim card.chance(offer.flight.name, :ends(plan.trip, ending), depth)
     == offer.odds.scaled(ending, depth)
 
   event = Event.ends(plan.trip, ending)
-  if card.legs.first_where(listed => listed.flight == offer.flight) is some(leg) {
+  if card.legs.first_where(listed => listed.offer.flight == offer.flight) is some(leg) {
     prove every row in leg.rows {
       card.chance_after(row.advice, event, depth - 1)
         == row.advice.quoted(plan.trip, ending, depth - 1)

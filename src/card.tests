@@ -5,14 +5,14 @@ fn card_for(name: Str) -> List<Text> {
   plan = plan_for(two_hubs)
   first = plan.first_flights().first_where(offer => offer.flight.name == name)
     else panic("that's a first flight")
-  Card.new(plan, first.flight).legs.map(leg => {
+  Card.new(plan, first).legs.map(leg => {
     steps = leg.rows.map(row => match row.advice {
       :arrived(time) => "{time}"
       :go_to(next) => next.flight.name
       :stay_overnight => "overnight"
     })
 
-    "{leg.flight.name}: {steps.join(" ")}"
+    "{leg.offer.flight.name}: {steps.join(" ")}"
   })
 }
 

@@ -5,17 +5,17 @@ fn handout_for(plan: Plan, name: Str) -> List<Text> {
   first = plan.first_flights().first_where(offer => offer.flight.name == name)
     else panic("that's a first flight")
   Handout.new(plan, first).legs.map(leg => {
-    "{leg.offer.flight.name}: {leg.rows.map(row => row.summary()).join(", ")}"
+    "{leg.offer.flight.name}: {leg.rows.map(row => summary(row)).join(", ")}"
   })
 }
 
-fn Row.summary(self) -> Text {
-  event = match @case {
+fn summary(row: Row<Case>) -> Text {
+  event = match row.case {
     :lands(span) => "{span.first}-{span.last.map(last => "{last}") else ""}"
     :cancelled => "cancelled"
   }
 
-  match @advice {
+  match row.advice {
     :arrived(_) => event
     :go_to(next) => "{event} {next.flight.name}"
     :stay_overnight => "{event} overnight"

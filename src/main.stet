@@ -7,6 +7,7 @@ import ./board { Offer }
 import ./card { Card }
 import ./clock { MissingDay }
 import ./handout { Handout }
+import ./leg { walks_taken }
 import ./lone_airports
 import ./options { Options }
 import ./parse { BadLine }
@@ -64,7 +65,7 @@ fn answer(options: Options, text: Str) -> Text {
   }
 
   claim before report.fallback_card(_, card, _) {
-    every leg in card.legs { not is_named(leg.flight.name, options.full) }
+    every leg in card.legs { not is_named(leg.offer.flight.name, options.full) }
   }
 
   claim before report.handout_sheet(_, sheet, _) {
@@ -93,7 +94,7 @@ fn answer(options: Options, text: Str) -> Text {
       and identical(plan, made)
       and card.follows(plan)
       and last booked_flight returned some(first)
-      and card.legs[0].flight == first.flight
+      and card.legs[0].offer == first
   }
 
   // **The handout that's printed** does too. With --handout, it stands in for any card.
@@ -130,15 +131,23 @@ fn answer(options: Options, text: Str) -> Text {
       and if options.handout {
         any report.handout_sheet(_, sheet, _) returned _ {
           every gate: Gate {
-            gates.has(gate)
-              == unused_gates.needs_check(parsed, options.from, sheet.walks(options.from), gate)
+            gates.has(gate) == unused_gates.needs_check(
+              parsed,
+              options.from,
+              walks_taken(options.from, sheet.legs),
+              gate,
+            )
           }
         }
       } else {
         any report.fallback_card(_, card, _) returned _ {
           every gate: Gate {
-            gates.has(gate)
-              == unused_gates.needs_check(parsed, options.from, card.walks(options.from), gate)
+            gates.has(gate) == unused_gates.needs_check(
+              parsed,
+              options.from,
+              walks_taken(options.from, card.legs),
+              gate,
+            )
           }
         }
       }
@@ -147,11 +156,9 @@ fn answer(options: Options, text: Str) -> Text {
   // **The arrivals that are printed** are that card's, and add up to its first flight's odds.
   claim before report.arrival_times(trip, first, arrivals, _) {
     any report.fallback_card(plan, card, _) returned _ {
-      (trip, first) == (plan.trip, card.legs[0].flight)
+      (trip, first) == (plan.trip, card.legs[0].offer.flight)
         and arrivals.come_from(card)
-        and every offer in plan.offers_at(first.from.airport) {
-          offer.flight != first or arrivals.add_up_to(offer.odds, trip)
-        }
+        and arrivals.add_up_to(card.legs[0].offer.odds, trip)
     }
   }
 
@@ -166,27 +173,21 @@ fn answer(options: Options, text: Str) -> Text {
   if options.handout and booked is some(booking) {
     sheet = Handout.new(plan, booking)
     body = report.handout_sheet(plan, sheet, digits)
-    unused = unused_gates.to_check(schedule, options.from, sheet.walks(options.from))
+    unused = unused_gates.to_check(schedule, options.from, walks_taken(options.from, sheet.legs))
     return "{heading}{report.walk_warnings(unused)}\n{body}"
   }
 
   var sections: List<Text> = [report.recommendation(plan, digits)]
   if not offers.is_empty() { sections.push(report.first_flights(offers, digits)) }
   if booked is some(booking) {
-    first = booking.flight
-    card = Card.new(plan, first)
+    card = Card.new(plan, booking)
     sections.push(report.fallback_card(plan, card, digits))
-    unused = unused_gates.to_check(schedule, options.from, card.walks(options.from))
+    unused = unused_gates.to_check(schedule, options.from, walks_taken(options.from, card.legs))
     heading.add(report.walk_warnings(unused))
 
     arrivals = Arrivals.of(card)
-    prove every offer in plan.offers_at(first.from.airport) {
-      if offer.flight == first { arrivals.add_up_to(offer.odds, plan.trip) }
-    } by {
-      arrivals_match_quote(arrivals, card, plan, offer)
-    }
-
-    sections.push(report.arrival_times(plan.trip, first, arrivals, digits))
+    proof arrivals_match_quote(arrivals, card, plan, booking)
+    sections.push(report.arrival_times(plan.trip, booking.flight, arrivals, digits))
   }
 
   "{heading}\n{sections.join("\n")}"

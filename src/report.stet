@@ -7,6 +7,7 @@ import ./card { Card }
 import ./chance { Chance }
 import ./clock { Time }
 import ./handout { Handout, Span }
+import ./leg { Fates }
 import ./odds
 import ./plan { Advice, Plan }
 import ./timetable { Flight, Gate, Whereabouts }
@@ -95,22 +96,22 @@ pub fn fallback_card(plan: Plan, card: Card, digits: Digits) -> Text {
   ]
   for leg in card.legs {
     for at, row in leg.rows {
-      event = match row.outcome.fate {
-        :lands(time) => "lands {leg.flight.to.airport} {time}"
+      event = match row.case.fate {
+        :lands(time) => "lands {leg.offer.flight.to.airport} {time}"
         :cancelled => "is cancelled"
       }
 
-      name = if at == 0 { leg.flight.name } else { "" }
-      here = leg.flight.leaves(row.outcome.fate)
+      name = if at == 0 { leg.offer.flight.name } else { "" }
+      here = leg.offer.flight.leaves(row.case.fate)
       lines.push(
-        [name, event, Chance.of(row.outcome.weight).exact()]
+        [name, event, Chance.of(row.case.weight).exact()]
           + advice_cells(plan, here, row.advice, next => odds_cells(next, digits))
       )
     }
   }
 
   alignments: List<Align> = [:left, :left, :right, :left, :left, :left, :right, :right, :right]
-  "Fallback card for {card.first().name}\n{unicode.format_table(lines, alignments)}"
+  "Fallback card for {card.first().flight.name}\n{unicode.format_table(lines, alignments)}"
 }
 
 pub fn handout_sheet(plan: Plan, sheet: Handout, digits: Digits) -> Text {

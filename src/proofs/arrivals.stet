@@ -28,12 +28,12 @@ spec fn Question.rise(self, before: Map<Progress, Nat>, after: Map<Progress, Nat
   @answer(after.entry_list()) - @answer(before.entry_list())
 }
 
-spec fn Question.after_rows(self, rows: [Row]) -> Int {
-  rows.sum(row => row.outcome.weight * @chance(progress_after(row.advice)))
+spec fn Question.after_rows(self, rows: [Row<Outcome>]) -> Int {
+  rows.sum(row => row.case.weight * @chance(progress_after(row.advice)))
 }
 
-spec fn are_on_card(legs: Map<Text, Leg>, card: Card) -> Bool {
-  every name, leg in legs { leg.flight.name == name and card.legs.has(leg) }
+spec fn are_on_card(legs: Map<Text, Leg<Outcome>>, card: Card) -> Bool {
+  every name, leg in legs { leg.offer.flight.name == name and card.legs.has(leg) }
 }
 
 // After `depth` flights, the counts give every event the chance that it had at the start.
@@ -41,7 +41,7 @@ spec fn is_on_course(counts: Map<Progress, Nat>, card: Card, depth: Int) -> Bool
   every question: Question {
     if question.depth >= 0 and question.card == card {
       question.answer(counts.entry_list())
-        == card.chance(card.legs[0].flight.name, question.event, depth + question.depth)
+        == card.chance(card.legs[0].offer.flight.name, question.event, depth + question.depth)
     }
   }
 }
@@ -50,10 +50,10 @@ spec fn count_ended(entries: [MapEntry<Progress, Nat>], event: Event) -> Int {
   entries.sum(entry => if has_happened(event, entry.key) { entry.value.value() } else { 0 })
 }
 
-proof fn rows_answer_for_leg(leg: Leg) {
+proof fn rows_answer_for_leg(leg: Leg<Outcome>) {
   claim every question: Question {
     if question.depth >= 0 and question.card.legs.has(leg) {
-      question.after_rows(leg.rows) == question.deeper().chance(:trying(leg.flight.name))
+      question.after_rows(leg.rows) == question.deeper().chance(:trying(leg.offer.flight.name))
     }
   } by {
     chance_by_rows(question.card, leg, question.event, question.depth + 1)
@@ -83,7 +83,7 @@ proof fn ends_on_course(counts: Map<Progress, Nat>, card: Card, depth: Int) {
   claim every event: Event {
     every more: Size {
       count_ended(counts.entry_list(), event) * power(certain, more)
-        == card.chance(card.legs[0].flight.name, event, depth + more)
+        == card.chance(card.legs[0].offer.flight.name, event, depth + more)
     }
   } by {
     ended_counts_answer(counts.entry_list(), Question { card, event, depth: more })
