@@ -6,11 +6,11 @@ import ./board { Offer }
 import ./card { Card }
 import ./chance { Chance }
 import ./clock { Time }
-import ./handout { Handout, Span }
-import ./leg { Fates }
+import ./handout { Case, Handout, Span }
+import ./leg { Fates, Leg }
 import ./odds
 import ./plan { Advice, Plan }
-import ./timetable { Flight, Gate, Whereabouts }
+import ./timetable { Flight, Gate, Outcome, Whereabouts }
 import ./trip { Trip }
 
 pub type Digits = rounded | exact
@@ -94,48 +94,25 @@ pub fn fallback_card(plan: Plan, card: Card, digits: Digits) -> Text {
   var lines: List<List<Text>> = [
     ["Flight", "If it", "Chance", "Then", "Gate", "Closes", "Walk", "On time", "Overnight"],
   ]
-  for leg in card.legs {
-    for at, row in leg.rows {
-      event = match row.case.fate {
-        :lands(time) => "lands {leg.offer.flight.to.airport} {time}"
-        :cancelled => "is cancelled"
-      }
-
-      name = if at == 0 { leg.offer.flight.name } else { "" }
-      here = leg.offer.flight.leaves(row.case.fate)
-      lines.push(
-        [name, event, Chance.of(row.case.weight).exact()]
-          + advice_cells(plan, here, row.advice, next => odds_cells(next, digits))
-      )
-    }
-  }
-
+  lines += leg_lines(plan, card.legs, digits, outcome_cells)
   alignments: List<Align> = [:left, :left, :right, :left, :left, :left, :right, :right, :right]
   "Fallback card for {card.first().flight.name}\n{unicode.format_table(lines, alignments)}"
 }
 
+fn outcome_cells(flight: Flight, outcome: Outcome) -> List<Text> {
+  event = match outcome.fate {
+    :lands(time) => "lands {flight.to.airport} {time}"
+    :cancelled => "is cancelled"
+  }
+
+  [event, Chance.of(outcome.weight).exact()]
+}
+
 pub fn handout_sheet(plan: Plan, sheet: Handout, digits: Digits) -> Text {
-  // Many rows may advise one flight, and its odds can have thousands of digits.
-  quotes = Map.of(sheet.legs, leg => (leg.offer.flight.name, odds_cells(leg.offer, digits)))
   var lines: List<List<Text>> = [
     ["Flight", "If it", "Then", "Gate", "Closes", "Walk", "On time", "Overnight"],
   ]
-  for leg in sheet.legs {
-    flight = leg.offer.flight
-    for at, row in leg.rows {
-      event = match row.case {
-        :lands(span) => "lands {flight.to.airport} {landing_times(span)}"
-        :cancelled => "is cancelled"
-      }
-
-      name = if at == 0 { flight.name } else { "" }
-      here = flight.leaves(row.case.earliest())
-      lines.push(
-        [name, event] + advice_cells(plan, here, row.advice, next => quotes[next.flight.name])
-      )
-    }
-  }
-
+  lines += leg_lines(plan, sheet.legs, digits, case_cells)
   rows = unicode.format_table(lines, List.filled(5, Align.left) + List.filled(3, Align.right))
   "{first_step(plan, sheet.first(), digits)}Landing times are when you're off the plane.\n\n{rows}"
 }
@@ -149,16 +126,45 @@ fn first_step(plan: Plan, first: Offer, digits: Digits) -> Text {
     + " on time {on_time}, overnight {overnight}.\n"
 }
 
+fn case_cells(flight: Flight, case: Case) -> List<Text> {
+  match case {
+    :lands(span) => ["lands {flight.to.airport} {landing_times(span)}"]
+    :cancelled => ["is cancelled"]
+  }
+}
+
 fn landing_times(span: Span) -> Text {
   last = span.last else return "{span.first} or later"
   if last == span.first { "{last}" } else { "{span.first} to {last}" }
+}
+
+// Returns a line for each row of a card or a handout. `describe` gives the cells for a row's case.
+fn leg_lines<C: Fates>(
+  plan: Plan,
+  legs: [Leg<C>],
+  digits: Digits,
+  describe: fn(Flight, C) -> List<Text>,
+) -> List<List<Text>> {
+  // Many rows may advise one flight, and its odds can have thousands of digits.
+  quotes = Map.of(legs, leg => (leg.offer.flight.name, odds_cells(leg.offer, digits)))
+  var lines = List<List<Text>>()
+  for leg in legs {
+    flight = leg.offer.flight
+    for at, row in leg.rows {
+      name = if at == 0 { flight.name } else { "" }
+      here = flight.leaves(row.case.earliest())
+      lines.push([name] + describe(flight, row.case) + advice_cells(plan, here, row.advice, quotes))
+    }
+  }
+
+  lines
 }
 
 fn advice_cells(
   plan: Plan,
   here: Whereabouts,
   advice: Advice,
-  quote: fn(Offer) -> List<Text>,
+  quotes: Map<Text, List<Text>>,
 ) -> List<Text> {
   match advice {
     :arrived(time) => ["arrive {punctuality(plan.trip, time)}"]
@@ -168,7 +174,7 @@ fn advice_cells(
       "{next.flight.from}",
       "{next.flight.closes}",
       walk_length(plan, here.gate, next.flight),
-    ] + quote(next)
+    ] + quotes[next.flight.name]
   }
 }
 
