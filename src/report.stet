@@ -22,34 +22,32 @@ fn Digits.percent(self, chance: Chance) -> Text {
   }
 }
 
-// Says what was asked, and whether any flights were left out as full or as tomorrow's.
-pub fn heading(trip: Trip, flights: [Flight]) -> Text {
-  var text =
-    "From {trip.start.gate} at {trip.start.time} to {trip.destination} by {trip.deadline}\n"
-  if not trip.full.is_empty() {
-    text.add("Left out as full: {trip.full.keys().sorted().join(", ")}\n")
-  }
+pub fn route(trip: Trip) -> Text {
+  "From {trip.start.gate} at {trip.start.time} to {trip.destination} by {trip.deadline}\n"
+}
 
+pub fn full_flights(trip: Trip) -> Text {
+  if trip.full.is_empty() { return "" }
+  "Left out as full: {trip.full.keys().sorted().join(", ")}\n"
+}
+
+pub fn tomorrows_flights(trip: Trip, flights: [Flight]) -> Text {
   count = flights.count(flight => trip.is_tomorrow(flight))
-  if count == 0 { return text }
+  if count == 0 { return "" }
   left_out = count.with_noun("flight", "flights")
-  text.add("Left out as tomorrow's: {left_out} closing after {trip.last_boarding}\n")
-  if trip.may_gain_by_boarding_later(flights) {
-    text.add("A later flight may meet the deadline: try --last-boarding {trip.deadline}\n")
-  }
+  "Left out as tomorrow's: {left_out} closing after {trip.last_boarding}\n"
+}
 
-  text
+pub fn later_flight_hint(trip: Trip, flights: [Flight]) -> Text {
+  if not trip.may_gain_by_boarding_later(flights) { return "" }
+  "A later flight may meet the deadline: try --last-boarding {trip.deadline}\n"
 }
 
 pub fn airport_warning(lone: [Text]) -> Text {
-  if lone.is_empty() {
-    ""
-  } else {
-    "Check the airports: only one flight uses {lone.join(", ")}\n"
-  }
+  if lone.is_empty() { return "" }
+  "Check the airports: only one flight uses {lone.join(", ")}\n"
 }
 
-// These lines end the heading.
 pub fn walk_warnings(unused: [Gate]) -> Text {
   unused.map(gate => "Check the walks: no flight uses {gate}\n").join("")
 }

@@ -15,7 +15,32 @@ pub data Trip {
 // A trip that makes no sense. Most are typing mistakes, which mustn't be answered with "overnight".
 pub data BadTrip { message: Text }
 
+pub spec fn Trip.is_asked_for(self, options: Options) -> Bool {
+  // **The start's day is never guessed.**
+  knows_day = options.at.says_day or options.at.time.minutes > 3 * 60
+
+  // **Tonight ends at the first 03:00 from the start on,** unless the desk says when.
+  ends_tonight = if options.last_boarding is some(given) {
+    @last_boarding == given
+  } else {
+    clock.is_night_end(options.at.time, @last_boarding)
+  }
+
+  knows_day
+    and ends_tonight
+    and (@start.gate, @start.time) == (options.from, options.at.time)
+    and @deadline == options.by
+    and @destination == standard_spelling(options.to)
+    and every name: Text { @full.has(name) == is_named(name, options.full) }
+}
+
+pub spec fn is_named(name: Text, names: [Text]) -> Bool {
+  any typed in names { standard_spelling(typed) == name }
+}
+
 pub fn Trip.new(options: Options, schedule: Timetable) -> Trip {
+  claim if succeeds { result.is_asked_for(options) }
+
   start = options.at.resolve()
   destination = standard_spelling(options.to)
   if not schedule.has_gate(options.from) {
@@ -45,10 +70,6 @@ pub fn Trip.new(options: Options, schedule: Timetable) -> Trip {
 
 fn before_start(option: Str) -> BadTrip {
   BadTrip { message: "{option} is before --at ({midnight_hint})" }
-}
-
-pub spec fn is_named(name: Text, names: [Text]) -> Bool {
-  any typed in names { standard_spelling(typed) == name }
 }
 
 fn full_flights(names: [Text], schedule: Timetable) -> Set<Text> {

@@ -31,6 +31,7 @@ pub fn to_check(schedule: Timetable, start: Gate, taken: [Walk]) -> List<Gate> {
 
   claim result.all_distinct(gate => gate)
 
+  if taken.is_empty() { return [] }  // This saves a pass over the timetable.
   var gates = joined_to(schedule.walks, general_walk_ends(schedule.walks, taken))
   gates.swap_remove(start)
   spec joined = gates
