@@ -4,15 +4,15 @@ import random { Rng }
 pub const max_flights = 10
 pub const million = 1_000_000
 
-// Airports are numbered 0 to 3, and the trip is from gate 0 of the first to the last.
+// Airports are numbered from 0, and the trip is from gate 0 of airport 0 to airport 3. A day has
+// just those four, unless `with_mistyped_airports` adds the rest of the twelve as slips of the
+// keyboard.
 pub const destination = 3
+const airports_with_slips = 12
 
 // Flights use only an airport's first few gates. The rest are for stray walks.
 const gates_per_airport = 12
 const flight_gates = 3
-
-// The airports after the destination are for slips of the keyboard.
-const airports_with_slips = 12
 
 // A delay of none is a cancellation.
 pub data Case { delay: Int?, millionths: Int }

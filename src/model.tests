@@ -225,7 +225,7 @@ fn Day.has_line(self, from: Int, to: Int) -> Bool {
   @walks.any(walk => [(from, to), (to, from)].has((walk.from, walk.to)))
 }
 
-fn Day.warnings(self, taken: [(Int, Int)]) -> List<Text> {
+fn Day.walk_warnings(self, taken: [(Int, Int)]) -> List<Text> {
   general = taken.filter(((from, to)) => not @is_one_spot(from, to) and not @has_line(from, to))
   Set.of(@walks.flat_map(walk => [walk.from, walk.to]))
     .keys()
@@ -269,7 +269,7 @@ fn Day.airport_lines(self) -> List<Text> {
 
 // After the route and any "Left out" lines, the heading has just the lines that this day and these
 // walks call for.
-fn check_heading(day: Day, taken: [(Int, Int)], output: Str) {
+fn check_heading_for_walks(day: Day, taken: [(Int, Int)], output: Str) {
   var above = if day.services.any(service => service.closes > day.last_boarding) { 2 } else { 1 }
   full = day.services.map(service => service.name).filter(name => day.full.has(name))
   if not full.is_empty() {
@@ -278,11 +278,16 @@ fn check_heading(day: Day, taken: [(Int, Int)], output: Str) {
   }
 
   expect table_lines(output, "From", above)
-    == day.later_flight_lines() + day.airport_lines() + day.warnings(taken)
+    == day.later_flight_lines() + day.airport_lines() + day.walk_warnings(taken)
 }
 
-pub fn check_warnings(day: Day, first: Text?, output: Str) {
-  check_heading(day, first.map(name => day.walks_taken(0, day.service(name))) else [], output)
+// Checks the heading of an answer that has this flight's card, or that has none.
+pub fn check_heading(day: Day, first: Text?, output: Str) {
+  check_heading_for_walks(
+    day,
+    first.map(name => day.walks_taken(0, day.service(name))) else [],
+    output,
+  )
 }
 
 // Asks for the advice at every minute until all is over, and joins the neighbors that agree.
@@ -345,7 +350,7 @@ pub fn handout_takes(day: Day, first: Str, walk: days.Walk) -> Bool {
 
 pub fn check_handout(day: Day, first: Service, output: Str) {
   sheet = day.handout(first.name)
-  check_heading(day, sheet.taken, output)
+  check_heading_for_walks(day, sheet.taken, output)
   outlook = day.best_with(first)
   expect table_lines(output, "Take", 0) == [
     "Take {first.name} at {day.gate_name(first.from)} (closes {clock(first.closes)},"

@@ -4,16 +4,15 @@ import ./timetable { Flight, Gate, Timetable, Walk, Walks }
 
 // Whether a gate is unused, and a walk line joins it to an end of a general walk that's taken.
 pub spec fn needs_check(schedule: Timetable, start: Gate, taken: [Walk], gate: Gate) -> Bool {
-  gate != start
-    and is_idle(schedule.flights, gate)
-    and any (one, other), _ in schedule.walks.between {
-      (gate == one and ends_general_walk(schedule.walks, taken, other))
-        or (gate == other and ends_general_walk(schedule.walks, taken, one))
-    }
+  is_unused(schedule.flights, start, gate) and any (one, other), _ in schedule.walks.between {
+    (gate == one and ends_general_walk(schedule.walks, taken, other))
+      or (gate == other and ends_general_walk(schedule.walks, taken, one))
+  }
 }
 
-spec fn is_idle(flights: [Flight], gate: Gate) -> Bool {
-  every flight in flights { flight.from != gate and flight.to != gate }
+// A gate is unused if the passenger doesn't start there, and no flight leaves or lands there.
+spec fn is_unused(flights: [Flight], start: Gate, gate: Gate) -> Bool {
+  gate != start and every flight in flights { flight.from != gate and flight.to != gate }
 }
 
 spec fn ends_general_walk(walks: Walks, taken: [Walk], gate: Gate) -> Bool {
@@ -37,7 +36,7 @@ pub fn to_check(schedule: Timetable, start: Gate, taken: [Walk]) -> List<Gate> {
   spec joined = gates
   for at, flight in schedule.flights {
     invariant every gate: Gate {
-      gates.has(gate) == (joined.has(gate) and is_idle(schedule.flights[..at], gate))
+      gates.has(gate) == (joined.has(gate) and is_unused(schedule.flights[..at], start, gate))
     }
 
     gates.swap_remove(flight.from)

@@ -12,10 +12,10 @@ pub fn check_answers(day: days.Day) {
   output = answer_for(day.arguments(), day.text())
   model.check_first_flights(day, output)
   recommended = model.recommended(day)
-  model.check_warnings(day, recommended, output)
+  model.check_heading(day, recommended, output)
   for service in model.first_choices(day) {
     with_card = answer_for("{day.arguments()} --first {service.name}", day.text())
-    model.check_warnings(day, service.name, with_card)
+    model.check_heading(day, service.name, with_card)
     model.check_card(day, service.name, with_card)
     model.check_arrivals(day, service.name, with_card)
     if service.name == recommended { expect output == with_card }

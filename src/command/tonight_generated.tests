@@ -34,7 +34,7 @@ test "an answer owns up to the flights that it leaves out as tomorrow's" with sc
       short_day = days.Day { ..day, last_boarding: day.start + minutes }
       check_left_out(short_day)
       output = answer_for(short_day.arguments(), short_day.text())
-      model.check_warnings(short_day, model.recommended(short_day), output)
+      model.check_heading(short_day, model.recommended(short_day), output)
     }
   })
 }

@@ -4,7 +4,7 @@ import ../days
 import ../main { answer_for }
 import ./checks { check_answers, check_handouts, for_each_seed }
 
-fn answer_without_warnings(day: days.Day) -> Text {
+fn answer_without_walk_warnings(day: days.Day) -> Text {
   output = answer_for(day.arguments(), day.text())
   output.lines().filter(line => not line.starts_with("Check the walks:")).join("\n")
 }
@@ -15,7 +15,7 @@ test "stray walks get just the model's warnings, and change nothing else" with s
     day = days.random_day(seed)
     with_strays = day.with_stray_walks(seed)
     check_answers(with_strays)
-    expect answer_without_warnings(with_strays) == answer_without_warnings(day)
+    expect answer_without_walk_warnings(with_strays) == answer_without_walk_warnings(day)
   })
 }
 
