@@ -1,7 +1,7 @@
 // Follows a card forward, to find the chance of each arrival time.
 import big { Nat, power }
 import ./board { Offer }
-import ./card { Card, Event, card_gives_quoted_odds, chance_by_rows, has_each_outcome }
+import ./card { Card, Event, card_gives_quoted_odds, has_each_outcome }
 import ./chance { Chance, Weight, certain }
 import ./clock { Time }
 import ./leg { Leg, Row }
@@ -87,6 +87,8 @@ pub fn Arrivals.of(card: Card) -> Arrivals {
   // This ends, because each flight that's tried closes later than the one before.
   while counts.any((progress, _) => progress is :trying(_)) {
     invariant total(counts) == power(certain, depth)
+
+    // Trying a flight changes no event's chance.
     invariant is_on_course(counts, card, depth)
 
     spec earlier = counts

@@ -212,7 +212,6 @@ pub fn Handout.new(plan: Plan, first: Frozen<Offer>) -> Handout {
 
   var search = Search<Case>.new(first), ranks: Ranks = Map()
   while search.next() is some(offer) {
-    invariant are_right(ranks, plan)
     invariant search.is_on_track(plan, first)
     invariant every leg in search.legs { is_sound(plan, leg) }
 

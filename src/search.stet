@@ -18,6 +18,33 @@ pub type Search<C> {
     any leg in @legs { leg.offer.flight.name == name }
   }
 
+// Whether this flight is waiting and has no leg yet. With none, it's whether the search is over.
+pub spec fn Search.is_next(self, next: Frozen<Offer>?) -> Bool {
+  offer = next else return @waiting.is_empty()
+  @waiting.has(offer) and not @covered.has(offer.flight.name)
+}
+
+// Whether `first` and each flight that a leg advises are covered or waiting. All of those are the
+// plan's, and none closes as early as `first`.
+pub spec fn Search.is_on_track(self, plan: Plan, first: Frozen<Offer>) -> Bool {
+  plan.offers(first)
+    and @has_found(first)
+    and every leg in @legs {
+      every row in leg.rows { row.advice is not :go_to(next) or @has_found(next) }
+    }
+    and every leg in @legs { may_follow(plan, first, leg.offer) and leg.leads_on(plan) }
+    and every offer in @waiting { may_follow(plan, first, offer) }
+}
+
+spec fn Search.has_found(self, offer: Frozen<Offer>) -> Bool {
+  @covered.has(offer.flight.name) or @waiting.has(offer)
+}
+
+spec fn may_follow(plan: Plan, first: Frozen<Offer>, offer: Frozen<Offer>) -> Bool {
+  plan.offers(offer)
+    and (offer == first or first.flight.closes.minutes < offer.flight.closes.minutes)
+}
+
 pub fn Search.new(first: Frozen<Offer>) -> Search<C> {
   claim result.legs.is_empty()
   claim every plan: Plan {

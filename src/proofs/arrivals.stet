@@ -55,8 +55,6 @@ proof fn rows_answer_for_leg(leg: Leg<Outcome>) {
     if question.depth >= 0 and question.card.legs.has(leg) {
       question.after_rows(leg.rows) == question.deeper().chance(:trying(leg.offer.flight.name))
     }
-  } by {
-    chance_by_rows(question.card, leg, question.event, question.depth + 1)
   }
 }
 

@@ -7,7 +7,7 @@ spec fn is_sound(plan: Plan, leg: Leg<Outcome>) -> Bool {
     and every row in leg.rows { is_safe(plan.walks, leg.offer.flight, row) }
 }
 
-pub spec fn Card.chance_after(self, advice: Advice, event: Event, depth: Int) -> Int {
+spec fn Card.chance_after(self, advice: Advice, event: Event, depth: Int) -> Int {
   match advice {
     :go_to(next) => @chance(next.flight.name, event, depth)
     :arrived(time) => if event.happens(time) { power(certain, depth) } else { 0 }
@@ -16,12 +16,10 @@ pub spec fn Card.chance_after(self, advice: Advice, event: Event, depth: Int) ->
 }
 
 // A flight's name finds its own leg, since no other has that name.
-pub proof fn chance_by_rows(card: Card, leg: Leg<Outcome>, event: Event, depth: Int) {
+proof fn chance_by_rows(card: Card, leg: Leg<Outcome>, event: Event, depth: Int) {
   require card.legs.has(leg), depth > 0
   claim card.chance(leg.offer.flight.name, event, depth)
     == leg.rows.sum(row => row.case.weight * card.chance_after(row.advice, event, depth - 1))
-
-  prove card.legs.first_where(listed => listed.offer.flight.name == leg.offer.flight.name) == leg
 }
 
 proof fn leg_gives_average(card: Card, plan: Plan, leg: Leg<Outcome>, ending: Ending, depth: Int) {
