@@ -23,6 +23,9 @@ pub fn Body.new(plan: Plan, options: Options) -> Body {
     }
   }
 
+  // **The booked flight** is chosen from the plan, by --first alone.
+  claim before booked_flight(given, wanted) { identical(given, plan) and wanted == options.first }
+
   // **The card that's printed** follows the plan, and starts with the booked flight.
   claim before report.fallback_card(shown, card, _) {
     identical(shown, plan) and card.follows(plan) and is_booked(card.legs[0].offer)
