@@ -89,10 +89,10 @@ pub fn first_flights(offers: [Frozen<Offer>], digits: Digits) -> Text {
 }
 
 pub fn fallback_card(plan: Plan, card: Card, digits: Digits) -> Text {
-  var lines: List<List<Text>> = [
-    ["Flight", "If it", "Chance", "Then", "Gate", "Closes", "Walk", "On time", "Overnight"],
+  titles: List<Text> = [
+    "Flight", "If it", "Chance", "Then", "Gate", "Closes", "Walk", "On time", "Overnight",
   ]
-  lines += leg_lines(plan, card.legs, digits, outcome_cells)
+  lines = leg_lines(plan, card.legs, digits, titles, outcome_cells)
   alignments: List<Align> = [:left, :left, :right, :left, :left, :left, :right, :right, :right]
   "Fallback card for {card.first().flight.name}\n{unicode.format_table(lines, alignments)}"
 }
@@ -107,10 +107,8 @@ fn outcome_cells(flight: Flight, outcome: Outcome) -> List<Text> {
 }
 
 pub fn handout_sheet(plan: Plan, sheet: Handout, digits: Digits) -> Text {
-  var lines: List<List<Text>> = [
-    ["Flight", "If it", "Then", "Gate", "Closes", "Walk", "On time", "Overnight"],
-  ]
-  lines += leg_lines(plan, sheet.legs, digits, case_cells)
+  titles: List<Text> = ["Flight", "If it", "Then", "Gate", "Closes", "Walk", "On time", "Overnight"]
+  lines = leg_lines(plan, sheet.legs, digits, titles, case_cells)
   rows = unicode.format_table(lines, List.filled(5, Align.left) + List.filled(3, Align.right))
   "{first_step(plan, sheet.first(), digits)}Landing times are when you're off the plane.\n\n{rows}"
 }
@@ -136,43 +134,44 @@ fn landing_times(span: Span) -> Text {
   if last == span.first { "{last}" } else { "{span.first} to {last}" }
 }
 
-// Returns a line for each row of a card or a handout. `describe` gives the cells for a row's case.
+// Returns the titles, and a line for each row of a card or a handout. `describe` gives the cells
+// for a row's case.
 fn leg_lines<C: Fates>(
   plan: Plan,
   legs: [Leg<C>],
   digits: Digits,
+  titles: List<Text>,
   describe: fn(Flight, C) -> List<Text>,
 ) -> List<List<Text>> {
   // Many rows may advise one flight, and its odds can have thousands of digits.
   quotes = Map.of(legs, leg => (leg.offer.flight.name, odds_cells(leg.offer, digits)))
-  var lines = List<List<Text>>()
+  var lines: List<List<Text>> = [titles]
   for leg in legs {
     flight = leg.offer.flight
     for at, row in leg.rows {
-      name = if at == 0 { flight.name } else { "" }
-      here = flight.leaves(row.case.earliest())
-      lines.push([name] + describe(flight, row.case) + advice_cells(plan, here, row.advice, quotes))
+      var cells = List<Text>()
+      cells.reserve(titles.size)
+      cells.push(if at == 0 { flight.name } else { "" })
+      cells += describe(flight, row.case)
+      add_advice(edit cells, plan, flight.leaves(row.case.earliest()), row.advice)
+      if row.advice is :go_to(next) { cells.extend(quotes[next.flight.name]) }
+      lines.push(cells)
     }
   }
 
   lines
 }
 
-fn advice_cells(
-  plan: Plan,
-  here: Whereabouts,
-  advice: Advice,
-  quotes: Map<Text, List<Text>>,
-) -> List<Text> {
+fn add_advice(edit cells: List<Text>, plan: Plan, here: Whereabouts, advice: Advice) {
   match advice {
-    :arrived(time) => ["arrive {punctuality(plan.trip, time)}"]
-    :stay_overnight => ["stay overnight"]
-    :go_to(next) => [
-      "take {next.flight.name}",
-      "{next.flight.from}",
-      "{next.flight.closes}",
-      walk_length(plan, here.gate, next.flight),
-    ] + quotes[next.flight.name]
+    :arrived(time) => cells.push("arrive {punctuality(plan.trip, time)}")
+    :stay_overnight => cells.push("stay overnight")
+    :go_to(next) => {
+      cells.push("take {next.flight.name}")
+      cells.push("{next.flight.from}")
+      cells.push("{next.flight.closes}")
+      cells.push(walk_length(plan, here.gate, next.flight))
+    }
   }
 }
 
