@@ -1,13 +1,20 @@
 # Odds of Arriving Tonight
 
-`odds` works out a connecting passenger's exact chances of arriving on time, late or not tonight,
-counting the fallback flights after a missed connection or a cancellation. It recommends a first
-flight, and prints a card that says what to do after each landing.
+`odds` is a command for an airport's help desk. The quickest way to a passenger's destination can be a
+poor choice, if it connects to the last flight of the day. So `odds` works out their exact chances of
+arriving on time, late or not tonight, counting the fallback flights after a missed connection or a
+cancellation. It recommends a first flight, and prints a card that says what to do after each landing.
+
+## Running it
+These commands build the program, and ask about a passenger who's at Boston's help desk at 15:30, and
+has to be in Seattle by half past one in the morning:
 
     stet release -o out/odds
     out/odds examples/evening.txt --from BOS/DESK --at 15:30 --to SEA --by 01:30+1
 
-The quickest way, NE101, connects to Chicago's last flight, and comes out worst:
+The second one prints this:
+
+    From BOS/DESK at 15:30 to SEA by 01:30+1
 
     Book NE205: on time 89.82%, overnight 0.19%.
 
@@ -23,9 +30,40 @@ The quickest way, NE101, connects to Chicago's last flight, and comes out worst:
             lands DEN 21:30       22%  take NE320      DEN/C30  22:25   18 min   85.00%      0.02%
             lands DEN 22:20        6%  take NE330      DEN/B14  23:30    4 min    0.00%      2.00%
             is cancelled           2%  take NE209      BOS/A7   17:15    0 min   63.75%      3.46%
+    NE209   lands DEN 22:00       75%  take NE320      DEN/C30  22:25   18 min   85.00%      0.02%
+            lands DEN 22:45       22%  take NE330      DEN/B14  23:30    2 min    0.00%      2.00%
+            is cancelled           3%  stay overnight
+    NE310   lands SEA 00:25+1     80%  arrive on time
+            lands SEA 01:00+1   18.5%  arrive on time
+            is cancelled         1.5%  take NE320      DEN/C30  22:25   18 min   85.00%      0.02%
+    NE320   lands SEA 01:25+1     85%  arrive on time
+            lands SEA 01:55+1     14%  arrive late
+            is cancelled           1%  take NE330      DEN/B14  23:30   18 min    0.00%      2.00%
+    NE330   lands SEA 02:35+1     90%  arrive late
+            lands SEA 02:55+1      8%  arrive late
+            is cancelled           2%  stay overnight
 
-The card goes on through every flight that may be needed, and the chance of each arrival time
-follows it. "Overnight" means stranded, with no flight left tonight that could get there.
+    Arrivals with NE205
+    Time       Chance  By then
+    00:25+1    56.00%   56.00%  on time
+    01:00+1    12.95%   68.95%  on time
+    01:25+1    20.87%   89.82%  on time
+    01:55+1     3.44%   93.25%  late
+    02:35+1     6.02%   99.27%  late
+    02:55+1     0.53%   99.81%  late
+    overnight   0.19%
+
+The answer has five parts:
+1. **The heading** is all that comes before the first blank line. It repeats what was asked. It has more
+   lines if flights were left out, or if a name in the timetable looks mistyped.
+2. **The recommendation** names the flight that's likeliest to get the passenger there on time.
+   "Overnight" means stranded, with no flight left tonight that could get there.
+3. **The first flights** are those that the passenger could start with, best first. The quickest way
+   here, NE101, connects to Chicago's last flight, and comes out worst.
+4. **The fallback card** says what to do after each outcome of every flight that may be needed.
+5. **The arrivals** give the chance of each arrival time, for a passenger who follows the card.
+
+The timetable, `--from`, `--at`, `--to` and `--by` are always needed. These options may be added:
 
 | Option | What it does |
 |-|-|
@@ -38,23 +76,32 @@ follows it. "Overnight" means stranded, with no flight left tonight that could g
 The timetable may be `-`, for standard input. The exit code is 0 for an answer, even "stay
 overnight", 2 for a mistake in the timetable or the options, and 3 if the output was lost.
 
-## When tonight ends
-Without `--last-boarding`, tonight ends at the first 03:00 at or after the start. That's `03:00+1` for
-`--at 22:00`, `03:00` for `--at 00:10+0`, and `03:00+2` for `--at 04:00+1`. So writing every time a day
-later changes no odds or advice. A start at 03:00 sharp has no flights left tonight.
+## The timetable
+The timetable is a text file with a line for each flight and each walk, as in examples/evening.txt.
+A `#` starts a comment. A gate is written with its airport, and may be any named spot, such as the desk.
 
-A late deadline doesn't lengthen tonight. But if a flight that's left out as tomorrow's isn't full, and
-has some chance of landing at the destination by the deadline, the heading says how to count it:
+    #      name   from    closes departs to      due    delays and cancellation
+    flight NE101  BOS/A1  15:45  16:00   ORD/B2  18:40  -5=10% +0=50% +25=38% cancelled=2%
+    walk BOS/DESK BOS/A1 5   # minutes, either way
+    walk ORD 20              # between any other two gates at ORD
 
-    Left out as tomorrow's: 1 flight closing after 03:00+1
-    A later flight may meet the deadline: try --last-boarding 06:00+1
+- A flight's times are when its gate closes, when it departs and when it's due to land.
+- Write all times on one clock, whatever the time zone. After midnight, add `+1`, as in `00:15+1`.
+- A delay is in minutes after the due time, and ends when the passenger is off the plane.
+- A flight's chances have up to four decimal places, and total 100% with its cancellation.
+- A passenger has to reach a gate at least a minute before it closes. If a walk is needed and isn't
+  given, the command asks for it.
+- Walks aren't chained, so a short cut needs a line of its own. If DESK to A1 takes 2 minutes and A1
+  to A2 takes 3, DESK to A2 still takes the airport's walk until you add `walk BOS/DESK BOS/A2 5`.
 
-The time is the deadline. The line is there even if the passenger couldn't reach that flight, and even
-on a handout or with "Stay overnight". It never changes the odds, the advice or the exit code.
+## Finer points
 
-## A handout
-The card has rows only for the listed delays, and planes don't land on those. With `--handout`, the
-heading is followed by this, in place of everything else:
+### A handout
+The card has rows only for the listed delays, and planes don't land on those. Adding `--handout` to the
+example prints a sheet with advice for any landing time, in place of all but the heading. It starts
+like this:
+
+    From BOS/DESK at 15:30 to SEA by 01:30+1
 
     Take NE205 at BOS/A7 (closes 16:05, walk 9 min): on time 89.82%, overnight 0.19%.
     Landing times are when you're off the plane.
@@ -77,7 +124,7 @@ It goes on through every flight that a row advises, even one that no listed dela
 - It takes about as long as a card. An airport's departures are searched once for each gate that the
   handout lands at, so a thousand such gates and 50,000 departures can take a few seconds.
 
-## A full flight
+### A full flight
 With `--full NE320 --full NE310`, the odds and the advice are those that the timetable would give
 without those two lines, and no walk is needed for them. The heading's second line names each once,
 ordered character by character, so F10 is before F9:
@@ -89,20 +136,21 @@ ordered character by character, so F10 is before F9:
 - A flight that has gone, is cancelled or is tomorrow's may be named too. The count of tomorrow's
   flights doesn't change.
 
-## The timetable
+### When tonight ends
+Without `--last-boarding`, tonight ends at the first 03:00 at or after the start. That's `03:00+1` for
+`--at 22:00`, `03:00` for `--at 00:10+0`, and `03:00+2` for `--at 04:00+1`. So writing every time a day
+later changes no odds or advice. A start at 03:00 sharp has no flights left tonight.
 
-    #      name   from    closes departs to      due    delays and cancellation
-    flight NE101  BOS/A1  15:45  16:00   ORD/B2  18:40  -5=10% +0=50% +25=38% cancelled=2%
-    walk BOS/DESK BOS/A1 5   # minutes, either way
-    walk ORD 20              # between any other two gates at ORD
+A late deadline doesn't lengthen tonight. But if a flight that's left out as tomorrow's isn't full, and
+has some chance of landing at the destination by the deadline, the heading says how to count it:
 
-- Write all times on one clock, whatever the time zone. After midnight, add `+1`, as in `00:15+1`.
-- A delay is in minutes after the due time, and ends when the passenger is off the plane.
-- A flight's chances have up to four decimal places, and total 100% with its cancellation.
-- A passenger has to reach a gate at least a minute before it closes. If a walk is needed and isn't
-  given, the command asks for it.
-- Walks aren't chained, so a short cut needs a line of its own. If DESK to A1 takes 2 minutes and A1
-  to A2 takes 3, DESK to A2 still takes the airport's walk until you add `walk BOS/DESK BOS/A2 5`.
+    Left out as tomorrow's: 1 flight closing after 03:00+1
+    A later flight may meet the deadline: try --last-boarding 06:00+1
+
+The time is the deadline. The line is there even if the passenger couldn't reach that flight, and even
+on a handout or with "Stay overnight". It never changes the odds, the advice or the exit code.
+
+A card can take minutes to work out if `--last-boarding` lets it run through months of flights.
 
 ### A gate that isn't announced
 A gate named TBA or TBD, in any case, may be anywhere. So the walk from `H/TBA` to `H/TBA` is the
@@ -111,6 +159,8 @@ the command asks for it. That also holds at the start and after a cancellation, 
 general walk for the warning below.
 
 Any other placeholder, such as `TBC`, `?` or `TBA1`, is taken for one real gate, with no walk to itself.
+
+## Typing mistakes, and those that still get by
 
 ### A mistyped gate
 `walk ORD/B02 ORD/C7 40`, typed for B2, leaves B2 with the airport's general walk, as in `walk ORD 10`,
@@ -123,13 +173,14 @@ isn't guessed. The heading ends with a warning, and the odds, the advice and the
   lands at it, even one that has gone, is cancelled, is full or is tomorrow's.
 - The walks that count are the one from `--from` to the printed card's first flight, and those on the
   card. Where one takes the general walk's minutes, each unused gate that a walk line joins to either
-  of its ends gets a line, even if it's a real gate that's idle today.
+  of its ends gets a line, even if it's a real gate that has no flight today.
 - With `--handout`, the walks that count are the handout's, here and below.
 - The lines are ordered by airport and then by gate, character by character, so B10 is before B9.
 
 These slips still get no warning:
 - A wrong gate that some flight uses, or that's the `--from` gate.
-- A walk line with both gates wrong, with the wrong minutes, or left out.
+- A walk line with both gates wrong, with the wrong minutes, or left out. A file that's cut short, or
+  joined to one with no final line break, can lose a digit or a line that way.
 - A gate that's mistyped on a flight's line, if another flight uses the right one.
 - A slip that isn't beside one of the printed card's general walks. It may still skew another first
   flight's odds, or hide a connection where the general walk is too long. With no card, there's no
@@ -175,79 +226,79 @@ An offset with no leading zero still gets by. `23:00+1` meant as a time zone is 
 23:00, and `+10` and `+1000` are read as that many days.
 
 ## What's proved
-These rules hold for every answer that the command works out. Their numbers are those in NOTES.md.
-They share three limits:
+These promises hold for every answer that the command works out. They share three limits:
 - They take the timetable at its word. A flight has only its listed outcomes, and one flight's delay or
   cancellation doesn't make another's likelier.
-- They cover the working out. Reading the input and printing the answer are only tested.
-- They count a connection as impossible if the timetable has no walk for it. That the command asks for
-  the walk, and doesn't just pass over that flight, is only tested.
+- They cover the working out, from when the input has been read until the answer is put into words.
+- They count a connection as impossible if the timetable has no walk for it.
 
-1. **Time to connect.** Each first flight and each connection on the card leaves time for the walk
-   before its gate closes. The walk is the one that the timetable gives, even from a gate to itself.
-2. **No second sight.** The card's advice depends only on where the passenger is and what time it is.
-   They learn of a delay on landing, and of a cancellation as the gate closes.
-3. **The chances add up.** The chances of all arrival times and of being stranded total exactly one.
-   So do each flight's chances of being on time, late and stranded.
-4. **Nothing does better.** No other way of choosing among tonight's flights with a seat is likelier to
-   be on time, or as likely and less likely to strand the passenger, unless it could see the future.
-   They're told to stay only if no such flights could get them there (src/strategy.stet). A flight
-   that's already cancelled isn't a choice, and is never a first flight or on the card.
-5. **The quoted odds are those of following the card.**
-   - A flight's odds are exact, and count each of its outcomes and the advice that follows it.
-   - The card starts with the booked flight, which is the advised one unless `--first` is given. It
-     lists each flight that it advises just once, with a row for every outcome. All of them are in
-     the timetable, and are tonight's.
-   - Following the card from any of its flights gives exactly that flight's odds.
-   - Each arrival time is listed once, in order, with exactly the chance that following the card gives
-     it. Those chances add up to the booked flight's odds.
-6. **No false promises.** A chance is rounded to "0.00%" only if it's impossible, and to "100.00%"
-   only if it's certain.
-7. **Which gates get a warning.** Where a card or a handout relies on an airport's general walk, each
-   unused gate with a walk line to either end of it gets one warning. No other gate gets any, so some
-   slips get by (see "A mistyped gate").
-8. **A warning changes no odds or advice.** These rules hold for the timetable as it was typed, with
-   or without one.
-9. **The start's day is never guessed.** A start from 00:00 to 03:00 that doesn't say its day gets no
-   answer. For a closing time, that's only tested.
-10. **One row fits, however late the plane lands.** A handout starts with the booked flight and its
-    odds. For each of its flights, exactly one row fits each minute from the earliest listed landing
-    on, and one fits a cancellation if that's listed. The row gives the best advice (rule 4) for that
-    gate and minute. At the destination, it's right about whether that minute is on time.
-11. **A row's last minute is soon enough.** Even then there's time for the walk before the next
-    flight's gate closes. That flight is on the handout too, just once.
-12. **The handout agrees with the card.** Where a flight is on both, the handout gives the same advice
-    and odds for each of its rows on the card. The flights that those rows advise are on both too.
-13. **No full flight.** A flight that `--full` names is never advised, listed as a first flight, or on
-    a card or a handout. So by rule 5, no odds count on one.
-14. **The best of the rest.** No other flight counts as full, and rule 4 holds among those that are left.
-15. **When tonight ends.** It's at `--last-boarding`, or without that at the first 03:00 at or after
-    the start, on whatever day. That the whole answer is the same a day later is only tested.
-16. **An unannounced gate may be anywhere.** The walk from a gate named TBA or TBD to itself is the one
-    on its own line, or else the airport's general walk. It's never just taken to be 0 minutes.
-17. **No later flight goes unmentioned.** Unless a later flight is found that may meet the deadline, no
-    other `--last-boarding` gives any way of choosing flights a better chance of being on time. That the
-    heading then says so, and says so only then, is only tested.
-18. **Which airports get a warning.** In every answer, each airport that just one flight uses, and that
-    no walk line, `--from` or `--to` names, is warned of once. No other airport is, so some slips get by
-    (see "A mistyped airport").
+**You can catch every flight that you're sent to.**
+- Each first flight and each connection leaves time for the walk before its gate closes. On a handout,
+  that holds even at a row's last minute.
+- The walk is the one that the timetable gives, even from a gate to itself. From a gate named TBA or
+  TBD, it's never just taken to be 0 minutes.
+- Each of those flights is in the timetable, and is tonight's. None is named by `--full`, or is already
+  cancelled, with `cancelled=100%`.
+
+**No other choice would do better.**
+- No other way of choosing among tonight's flights that aren't full or already cancelled is likelier to
+  be on time, or as likely and less likely to strand you, unless it could see the future. You're told
+  to stay only if no such flights could get you there.
+- The advice doesn't see the future either. It depends only on where you are and what time it is. You
+  learn of a delay on landing, and of a cancellation at that flight's gate, as it closes.
+- Unless the command finds a later flight that may meet the deadline, no other `--last-boarding` gives
+  any way of choosing flights a better chance of being on time.
+
+**The odds that you're quoted are the odds that you get.**
+- A flight's odds are exact, and count each of its outcomes and the advice that follows it. Its chances
+  of being on time, late and stranded total exactly one.
+- Following the card from any of its flights gives exactly that flight's odds.
+- Each arrival time is listed once, in order, with exactly the chance that following the card gives it.
+  Those chances and that of being stranded add up to the booked flight's odds, and total exactly one.
+- A chance is rounded to "0.00%" only if it's impossible, and to "100.00%" only if it's certain.
+
+**Your card or handout never runs out.**
+- It starts with the booked flight, which is the advised one unless `--first` is given. It covers each
+  flight that it advises, just once.
+- A card has a row for every outcome of each of its flights.
+- On a handout, exactly one row fits each minute from a flight's earliest listed landing on, and one
+  fits a cancellation if that's listed. The row gives the best advice for that gate and minute. At the
+  destination, it's right about whether that minute is on time.
+- Where a flight is on both, the handout gives the same advice and odds for each of its rows on the
+  card. The flights that those rows advise are on both too.
+
+**The answer is for the trip that you asked about.**
+- The odds and the advice come from the timetable as it was read, whether or not there's a warning.
+  Only the flights that `--full` names count as full.
+- Tonight ends at `--last-boarding`, or without that at the first 03:00 at or after the start. On the
+  clock's last day, thousands of years off, it may end with the clock.
+- A start from 00:00 to 03:00 that doesn't say its day gets no answer.
+
+**You're warned of two kinds of likely slip.**
+- Where a card or a handout relies on an airport's general walk, each unused gate with a walk line to
+  either end of it gets one warning. No other gate gets any.
+- In every answer, each airport that just one flight uses, and that no walk line, `--from` or `--to`
+  names, is warned of once. No other airport is.
 
 ## What's only tested
-- Reading the timetable and the options, telling whether a time says its day and which spellings are
-  the same name, refusing a day with a leading zero, dropping outcomes of 0%, and finding the flight
-  that `--first` names.
-- That good input gets an answer, that bad input is refused with the right message, and that a missing
-  walk is asked for.
-- That `--full` gives just the answer that deleting the flight's line would, below the heading, and
-  asks for the same walks.
-- The order of the warnings, and that the rest of the answer is word for word the same without those
-  about walks.
-- The order of the first flights, and the tie-breaks after the overnight chance.
-- The order of the card after its first flight, and that it has no flight that can't be needed.
-- The order of a handout's rows and of its later flights, that neighboring minutes with the same
-  advice share a row, that it has no flight that no row advises, and which walks it asks for.
-- The printed text: the heading, the "Book" and "Take" lines, which value goes in which cell, the
-  "By then" totals, the digits of `--exact`, and that rounding goes to the nearest.
+These jobs have tests, but no proof:
+- Reading the timetable and the options. That includes telling whether a time says its day and which
+  spellings are the same name, refusing a closing time that needs its day or a day with a leading zero,
+  dropping outcomes of 0%, and finding the flight that `--first` names.
+- Answering good input, and refusing bad input with the right message.
+- Asking for a missing walk, and not just passing over the flight that needs it.
+- Giving the same answer when every time is written a day later.
+- Giving just the answer for `--full` that deleting the flight's line would, below the heading, and
+  asking for the same walks.
+- Suggesting a later `--last-boarding` in the heading just when a later flight may meet the deadline.
+- Ordering the warnings, and leaving the rest of the answer word for word the same without those about
+  walks.
+- Ordering the first flights, and breaking ties after the overnight chance.
+- Ordering a card or a handout after its first flight, and leaving off the flights that no row advises.
+- Ordering a handout's rows, giving neighboring minutes with the same advice one row, and asking for
+  just the walks that it needs.
+- Printing the answer: the heading, the "Book" and "Take" lines, which value goes in which cell, the
+  "By then" totals, the digits of `--exact`, and rounding to the nearest.
 
 Besides examples, two slow models check the command on generated days. One tries every choice, and
 says what the recommendation, the first flights, the card and its warnings have to be, cell by cell.
@@ -264,3 +315,15 @@ runs the 30,000 again with half of them full, and another 30,000 whose airports 
 ## What's checked at run time
 A flight's chances total 100%, and it doesn't land before its gate closes. The proofs rely on both,
 and a line that breaks either is refused. The command isn't proved to finish, or never to panic.
+
+## Working on it
+Before a change lands, run `stet prove --thorough` and then `stet test --thorough --scripts`. NOTES.md
+has the rules that must always hold, and the smaller ones that this page leaves out.
+
+Start reading at `answer` in src/main.stet. It reads the timetable and the trip, has src/plan.stet work
+out the odds, and prints a heading and a body. Each claim is beside the code that it's about, and
+src/strategy.stet proves that no other choice would do better. The longer proofs are in src/proofs.
+
+A module's own tests are beside it. Those of the whole command are in src/command, where each subject
+has a file of worked examples and a file of generated checks. src/days.tests generates the days,
+src/model.tests has the slow models, and the scripts in test run the built program.
