@@ -25,7 +25,7 @@ pub spec fn Search.is_next(self, next: Frozen<Offer>?) -> Bool {
 }
 
 // Whether `first` and each flight that a leg advises are covered or waiting. All of those are the
-// plan's, and none closes as early as `first`.
+// plan's, and the others close later than `first`.
 pub spec fn Search.is_on_track(self, plan: Plan, first: Frozen<Offer>) -> Bool {
   plan.offers(first)
     and @has_found(first)
